@@ -1,0 +1,67 @@
+// A route is the buttons that are held in each frame from power-on. It's written as one word for
+// each hold, such as `right+b:8`, or `wait:2` for no buttons.
+import ./machine { Button, Buttons, Cartridge, State }
+
+pub type Route = List<Buttons>
+
+// A longer hold takes several words.
+const max_word_frames = 999
+
+pub type BadWord { pub word: Text }
+
+BadWord is Shown {
+  fn text(self) -> LogLine {
+    "{@word} isn't a hold, such as right+b:8 or wait:2, of 1 to {max_word_frames} frames"
+  }
+}
+
+pub fn to_words(route: [Buttons]) -> List<Text> {
+  var words = List<Text>()
+  for hold in route.chunks_by(buttons => buttons) {
+    for part in hold.chunks(max_word_frames) { words.push("{buttons_text(part[0])}:{part.size}") }
+  }
+
+  words
+}
+
+fn buttons_text(buttons: Buttons) -> Text {
+  if buttons == 0 { return "wait" }
+  Button.all.filter(button => (buttons & button.bit) != 0).map(button => button.name).join("+")
+}
+
+pub fn from_words(words: [Text]) -> Route {
+  var route = List<Buttons>()
+  for word in words {
+    (buttons, frames) = parse_hold(word) else fail BadWord { word }
+    route.grow_by(frames, buttons)
+  }
+
+  route
+}
+
+fn parse_hold(word: Str) -> (Buttons, Size)? {
+  (names, digits) = word.cut(':')
+  frames = try (try digits).parse_digits(10)
+  if not (1 <= frames <= max_word_frames) { return none }
+  (try parse_buttons(names), Int(frames))
+}
+
+fn parse_buttons(names: Str) -> Buttons? {
+  if names == "wait" { return 0 }
+  var buttons: Buttons = 0
+  for name in names.split('+') { buttons |= (try Button.from_name(name)).bit }
+  buttons
+}
+
+// Plays a route from power-on, and returns the state after each frame. If the game is won, it stops
+// at that frame.
+pub fn replay(cartridge: Cartridge, route: [Buttons]) -> List<State> {
+  var state = machine.power_on(), states = List<State>()
+  for buttons in route {
+    state.run_frame(cartridge, buttons)
+    states.push(state)
+    if state.has_won { break }
+  }
+
+  states
+}
