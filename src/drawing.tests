@@ -1,0 +1,42 @@
+import ./route
+
+fn drawing_of(holds: [Text]) -> Drawing {
+  draw(route.replay(maze.cartridge(:original), route.from_words(holds)))
+}
+
+fn corner(drawing: Drawing) -> List<Text> {
+  drawing.picture.lines()[..5].map(line => line.char_list()[..12].map(c => "{c}").join(""))
+}
+
+test "arrows follow the player, who is shown where the route ends" {
+  drawing = drawing_of(["down:8", "right:12"])
+  expect drawing.slips == 0
+  expect corner(drawing)
+    == ["████████████", "██S ██      ", "██↓ ████████", "██→ → → @   ", "██████████  "]
+}
+
+test "a tile shows the last way out of it" {
+  expect corner(drawing_of(["down:8", "right:12", "left:12", "up:8"]))[2..4]
+    == ["██↑ ████████", "██↑ ← ← ←   "]
+}
+
+test "an empty route leaves the maze bare" {
+  expect drawing_of([]).picture
+    == layout
+      .map(line => line.replace("#", "██").replace(".", "  ") + "\n")
+      .join("")
+      .replace("S", "S ")
+      .replace("G", "G ")
+}
+
+test "a wall that's jumped is marked" {
+  states = [(6, 14), (23, 14), (28, 14)].map(((x, y)) => {
+    var state = machine.power_on()
+    state.memory[..2].copy_from([u8(x), u8(y)])
+    state
+  })
+
+  drawing = draw(states)
+  expect drawing.slips == 1
+  expect drawing.picture.lines()[3].starts_with("██→ → → → → **@ ")
+}
