@@ -1,0 +1,41 @@
+// The save states that the robot can still branch from, oldest first.
+import ./machine { State }
+import ./route { Route }
+
+// A state, and the route that led to it from power-on.
+pub data Save { state: State, route: Route }
+
+pub type Capacity = Int where it >= 1
+
+// Saves are numbered as they arrive, so a number stays good while older saves are dropped.
+pub type Archive {
+  pub readonly capacity: Capacity,
+  pub readonly saves: Deque<Save> = Deque(),
+  pub readonly first_number: Size = 0,
+}
+  claim @saves.size <= @capacity
+
+pub fn Archive.new(capacity: Capacity) -> Archive { Archive { capacity } }
+
+pub fn Archive.next_number(self) -> Int { @first_number + @saves.size }
+
+// Returns a copy, or none if that save has been dropped.
+pub fn Archive.restore(self, number: Size) -> Save? { @saves.get(number - @first_number) }
+
+// A full archive drops its oldest save, which is the one that has been branched the most.
+pub fn Archive.add(edit self, take save: Save) {
+  if @saves.size == @capacity { @drop_oldest() }
+  @saves.push_back(save)
+}
+
+// Drops the saves from the front that were made at this frame or earlier.
+pub fn Archive.drop_through(edit self, frame: Int) {
+  while @saves.first() is some(oldest) and oldest.route.size <= frame { @drop_oldest() }
+}
+
+fn Archive.drop_oldest(edit self) {
+  require @saves.size > 0
+
+  @saves.pop_front()
+  @first_number += 1
+}
