@@ -19,7 +19,7 @@ pub const layout: List<Text> = [
   "#.#####.#.#.###.#.#.#.#.###.#.###.###.#",
   "#.....#...#.#.#...#.#.#.#.#.#.....#...#",
   "#####.#.###.#.#####.#.#.#.#.#######.###",
-  "#.....#...#.#.#.....#...#.#...#...#...#",
+  "#.....#...#.#.#.....#...#.#..G#...#...#",
   "#.#########.#.#.#####.###.###.#.#.###.#",
   "#...#.....#.#.#.....#.#.....#.#.#...#.#",
   "###.#.###.#.#.#####.#.#.#####.#####.#.#",
@@ -33,7 +33,7 @@ pub const layout: List<Text> = [
   "#.#.#####.#.#.#.#######.#.#.#######.#.#",
   "#.#.......#...#...#...#.#.#.........#.#",
   "#.###############.#.###.#.###########.#",
-  "#.................#.......#..........G#",
+  "#.................#.......#...........#",
   "#######################################",
 ]
 

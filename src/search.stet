@@ -1,0 +1,91 @@
+// The robot. It knows a console's buttons, memory and win signal, and nothing about the game.
+//
+// A branch restores a save, holds some buttons for a few frames, and is kept only if the memory
+// then shows something new. Only the first branch to show a value gets credit for it, so branches
+// are tried in order of the frame at which they end. That way the quickest one is first, and a
+// shortcut isn't thrown away because the long way round was found earlier.
+import ./archive { Archive, Capacity, Save }
+import ./machine { Buttons, Cartridge }
+import ./novelty { Seen }
+import ./route { Route }
+
+const longest_hold = 8
+
+// Of two branches that end at the same frame, the longer hold and the one with fewer buttons go
+// first, since they make a route that's easier to play.
+const hold_lengths = [longest_hold, 4, 2, 1]
+
+const button_choices: List<Buttons> =
+  List.filled_by(64, bits => Buttons(bits)).sorted_by(buttons => buttons.count_ones())
+
+pub data Effort {
+  frames: Size = 0,
+  branches: Size = 0,
+  kept: Size = 0,           // branches that showed something new
+  most_archived: Size = 0,  // saves that were held at one time
+}
+
+pub data Findings { best: Route?, effort: Effort }
+
+type Robot { archive: Archive, seen: Seen, best: Route? = none, effort: Effort = Effort {} }
+
+// Searches until no branch is left that could win sooner than the best route. That always comes,
+// since each branch that's kept uses up one of the 65,536 pairs of an address and a value.
+pub fn explore(cartridge: Cartridge, capacity: Capacity) -> Findings {
+  var robot = Robot.new(capacity), frame = 0
+  while not robot.is_finished(frame) {
+    frame += 1
+    for length in hold_lengths { robot.branch_all(cartridge, frame - length, length) }
+    robot.archive.drop_through(frame - longest_hold)
+  }
+
+  Findings { best: robot.best, effort: robot.effort }
+}
+
+fn Robot.new(capacity: Capacity) -> Robot {
+  var archive = Archive.new(capacity), seen = Seen.new()
+  start = Save { state: machine.power_on(), route: [] }
+  _ = seen.record(start.state.memory)
+  archive.add(start)
+  Robot { archive, seen, effort: Effort { most_archived: 1 } }
+}
+
+// A hold that's cut short by a win can beat one that was tried earlier, so the first win isn't the
+// end. But every hold still to come starts after `frame - longest_hold`, and takes a frame to win.
+fn Robot.is_finished(self, frame: Int) -> Bool {
+  earliest_win = frame - longest_hold + 2
+  @archive.saves.is_empty() or (@best is some(best) and best.size <= earliest_win)
+}
+
+// Tries every choice of buttons, for `length` frames, on each save that was made at `start_frame`.
+fn Robot.branch_all(edit self, cartridge: Cartridge, start_frame: Int, length: Size) {
+  for number in @archive.first_number..@archive.next_number() {
+    parent = @archive.restore(number) else continue
+    if parent.route.size != start_frame { continue }
+    for buttons in button_choices { @branch(cartridge, parent, buttons, length) }
+  }
+}
+
+fn Robot.branch(edit self, cartridge: Cartridge, parent: Save, buttons: Buttons, length: Size) {
+  var state = parent.state, held = 0
+  while held < length and not state.has_won {
+    state.run_frame(cartridge, buttons)
+    held += 1
+  }
+
+  @effort.frames += held
+  @effort.branches += 1
+  if state.has_won {
+    // A win counts even if its memory is nothing new.
+    if @best is some(best) and best.size <= parent.route.size + held { return }
+    @best = extended(parent.route, buttons, held)
+  } else if @seen.record(state.memory) > 0 {
+    @archive.add(Save { state, route: extended(parent.route, buttons, held) })
+    @effort.kept += 1
+    @effort.most_archived = max(@effort.most_archived, @archive.saves.size)
+  }
+}
+
+fn extended(route: Route, buttons: Buttons, frames: Size) -> Route {
+  route + List.filled(frames, buttons)
+}

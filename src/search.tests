@@ -1,0 +1,126 @@
+import random
+import ./assembler { Assembler }
+import ./machine { Instruction }
+
+// A game that runs these instructions, and is won if they leave A at 0.
+fn game_of(instructions: [Instruction]) -> Cartridge {
+  var program = Assembler.new()
+  program.emit(instructions)
+  program.if_zero((edit done) => done.emit([:win]))
+  program.finish([])
+}
+
+test "a win counts even if the memory shows nothing new" {
+  findings = explore(game_of([:read_buttons, :add_number(256 - 37)]), 1)
+  expect findings.best == [37] and findings.effort.kept == 0
+}
+
+test "a game that can't be won ends the search once nothing is new" {
+  findings = explore(game_of([:read_buttons, :store(9), :set(1)]), 100)
+  expect findings.best is none
+
+  // Each choice of buttons but none at all is kept. With power-on, that makes 64 saves.
+  expect findings.effort
+    == Effort { frames: 64 * 64 * 15, branches: 64 * 64 * 4, kept: 63, most_archived: 64 }
+}
+
+// Holding down wins in 6 frames, and shows a new count in each. Holding up wins in `up_frames`, but
+// its counts are never new, since B shows them all in the first frame of a game that's then lost.
+// So that win is only found by a hold of 8, after the other one.
+fn race(up_frames: u8) -> Cartridge {
+  var program = Assembler.new()
+  program.emit([:load(0)])
+  program.unless_zero((edit lost) => lost.emit([:end_frame]))
+  program.emit([:read_buttons, :mask(32)])
+  program.unless_zero((edit b) => b.emit([
+    :store(0),
+    :read_buttons,
+    :mask(7),
+    :store(1),
+    :end_frame,
+  ]))
+  for (buttons, frames) in [(u8(1), up_frames), (2, 6)] {
+    program.emit([:read_buttons, :add_number(0 -% buttons)])
+    program.if_zero((edit held) => {
+      held.emit([:load(buttons), :add_number(1), :store(buttons), :add_number(0 -% frames)])
+      held.if_zero((edit done) => done.emit([:win]))
+    })
+  }
+
+  program.finish([])
+}
+
+test "a later win replaces the best one only if it's faster" {
+  expect explore(race(5), 100).best == [1, 1, 1, 1, 1]
+  expect explore(race(each(6, 7)), 100).best == [2, 2, 2, 2, 2, 2]
+}
+
+// The search as README.md describes it. It has no save states, so it replays every parent from
+// power-on, and it goes on to the very end and not just while it could still do better.
+fn plain_best(cartridge: Cartridge, capacity: Int) -> Route? {
+  var seen = Set<(Int, u8)>(), kept: List<Route> = [[]], wins = List<Route>(), frame = 0
+  for address in 0..256 { seen.add((address, 0)) }
+  choices = List.filled_by(64, bits => Buttons(bits)).sorted_by(bits => bits.count_ones())
+  while frame < kept[kept.size - 1].size + 8 {
+    frame += 1
+    for length in [8, 4, 2, 1] {
+      for number in 0..kept.size {
+        if number < kept.size - capacity or kept[number].size + length != frame { continue }
+        parent = route.replay(cartridge, kept[number]).last() else machine.power_on()
+        for buttons in choices {
+          var state = copy parent, inputs = kept[number]
+          while inputs.size < frame and not state.has_won {
+            state.run_frame(cartridge, buttons)
+            inputs.push(buttons)
+          }
+
+          if state.has_won {
+            wins.push(inputs)
+            continue
+          }
+
+          seen_before = seen.size
+          for address in 0..small_game_addresses { seen.add((address, state.memory[address])) }
+          if seen.size > seen_before { kept.push(inputs) }
+        }
+      }
+    }
+  }
+
+  wins.min_by(inputs => inputs.size)
+}
+
+const small_game_addresses = 3
+
+// A game that mixes the buttons into three small counters, and is won when they have a certain sum.
+fn small_game(seed: u32) -> Cartridge {
+  var rng = random.new(seed), instructions = List<Instruction>()
+  for address in 0..small_game_addresses {
+    instructions.extend([:read_buttons, :mask(u8(rng.below(2) << rng.below(3)))])
+    instructions.extend([:add(u8(address)), :add(u8(rng.below(small_game_addresses)))])
+    instructions.extend([:add_number(u8(rng.below(3))), :mask(7), :store(u8(address))])
+  }
+
+  instructions.extend([:add(0), :add(1), :add_number(u8(256 - rng.between(10, 21)))])
+  game_of(instructions)
+}
+
+type SmallCapacity = Int where 1 <= it <= 24
+
+test "it reports what a plain search does, within its limit" (seed: u32, capacity: SmallCapacity) {
+  game = small_game(seed)
+  findings = explore(game, capacity)
+  expect findings.best == plain_best(game, capacity)
+  expect findings.effort.most_archived <= capacity
+  if findings.best is some(best) {
+    states = route.replay(game, best)
+    expect states.size == best.size and states[best.size - 1].has_won
+  }
+}
+
+test "branching leaves the parent as it was" (seed: u32, buttons: Buttons) {
+  var robot = Robot.new(9)
+  parent = robot.archive.restore(0) else panic("the robot starts with one save")
+  robot.branch(small_game(seed), parent, buttons, longest_hold)
+  expect robot.archive.restore(0) == Save { state: machine.power_on(), route: [] }
+}
