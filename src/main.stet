@@ -1,21 +1,31 @@
-// speedrun [--patched] replay HOLD...
+// speedrun [--patched] [search [--archive N] | replay HOLD...]
 import cli
 import io
+import ./archive { Capacity }
 import ./drawing
 import ./machine { Cartridge }
 import ./maze
 import ./route
+import ./search
 
-// Plays a maze game on an invented console.
+// Hunts for a fast route through a maze game on an invented console.
 data Options {
   patched: Bool,  // play the edition whose collision flaw is fixed
-  command: Command,
+  command: Command?,
 }
 
 type Command =
+  | search(SearchOptions)      // look for a route, which is the default
   | replay(holds: List<Text>)  // play holds such as right+b:8 from power-on
 
+data SearchOptions {
+  archive: Capacity = 1024,  // the most save states to hold at once
+}
+
 Options is cli.Cli { command as "COMMAND" }
+SearchOptions is cli.Cli { archive as "--archive STATES" }
+
+const words_per_line = 6
 
 const exit_won: u8 = 0
 const exit_not_won: u8 = 1
@@ -24,12 +34,33 @@ const exit_bad_usage: u8 = 2
 fn main() -> u8 {
   options = cli.read<Options>("speedrun") catch e { return cli.report(e) }
   cartridge = maze.cartridge(if options.patched { :patched } else { :original })
-  match options.command {
+  match options.command else :search(SearchOptions {}) {
+    :search(limits) => show_search(cartridge, limits.archive)
     :replay(holds) => {
       inputs = route.from_words(holds) catch e { return io.report(exit_bad_usage, "speedrun: {e}") }
       show_replay(cartridge, inputs)
     }
   }
+}
+
+fn show_search(cartridge: Cartridge, capacity: Capacity) -> u8 {
+  findings = search.explore(cartridge, capacity)
+  effort = findings.effort
+  Console.print(
+    "Played {effort.frames.with_commas()} frames in {effort.branches.with_commas()} branches."
+  )
+  Console.print(
+    "Kept {effort.kept.with_commas()} states, at most {effort.most_archived.with_commas()} at once."
+  )
+  best = findings.best else {
+    Console.print("Found no winning route. A larger --archive may help.")
+    return exit_not_won
+  }
+
+  Console.print("\nBest route, {best.size} frames:")
+  for words in route.to_words(best).chunks(words_per_line) { Console.print("  {words.join(" ")}") }
+  Console.print("")
+  show_replay(cartridge, best)
 }
 
 fn show_replay(cartridge: Cartridge, inputs: route.Route) -> u8 {

@@ -23,3 +23,19 @@ test "a bad hold is refused" with scenarios {
       == "speedrun: \"jump:2\" isn't a hold, such as right+b:8 or wait:2, of 1 to 999 frames\n"
   })
 }
+
+test "an archive has to have room for a state" with scenarios {
+  with_tool(() => {
+    result = run_command("search --archive 0")
+    expect result.exit_code == 2 and result.stdout == "" and result.stderr.contains("--archive")
+  })
+}
+
+test "a search that loses its way says so, and exits with 1" with scenarios {
+  with_tool(() => {
+    result = run_command("search --archive 1")
+    expect result.exit_code == 1
+    expect result.stdout.lines()[1].ends_with("at most 1 at once.")
+    expect last_line(result) == "Found no winning route. A larger --archive may help."
+  })
+}

@@ -1,8 +1,45 @@
 #!/bin/sh
-# Runs the built program, $PROGRAM, in an empty folder.
+# Runs the whole search in the built program, $PROGRAM, and replays the routes that it prints.
 set -eu
 
-code=0
-"$PROGRAM" replay down:8 > out || code=$?
-test "$code" = 1
-grep -q '^Not won after 8 frames' out
+# Runs the program, saves what it prints in the file out, and checks its exit code.
+run() {
+  expected=$1
+  shift
+  code=0
+  timeout 10 "$PROGRAM" "$@" > out || code=$?
+  [ "$code" = "$expected" ] || { echo "$*: exited with $code, not $expected"; exit 1; }
+}
+
+expect_line() {
+  grep -qx -- "$1" out || { echo "expected the line '$1' in:"; cat out; exit 1; }
+}
+
+# Checks that the route in out wins at the frame claimed and no sooner, given these options.
+check_route() {
+  frames=$(sed -n 's/^Best route, \([0-9]*\) frames:$/\1/p' out)
+  holds=$(grep '^  [a-z]' out)
+  [ "$(printf '%s\n' $holds | awk -F: '{ total += $2 } END { print total }')" = "$frames" ]
+  run 0 "$@" replay $holds
+  expect_line "Won in $frames frames, .*"
+}
+
+# The robot plays over a million frames, and finds the slip.
+run 0
+expect_line 'Played 1,[0-9]\{3\},[0-9]\{3\} frames in .*'
+expect_line 'Won in 116 frames, slipping through 1 wall (\*\*)\.'
+mv out first
+run 0 search
+cmp first out
+check_route
+
+# That route needs the flaw, and without it the robot goes the long way round.
+run 1 --patched replay $holds
+run 0 --patched
+expect_line 'Won in 294 frames, slipping through no walls\.'
+check_route --patched
+
+# A crowded archive stays within its limit, and its route still wins.
+run 0 search --archive 64
+expect_line 'Kept .* states, at most 64 at once\.'
+check_route
