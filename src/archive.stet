@@ -1,9 +1,14 @@
 // The save states that the robot can still branch from, oldest first.
-import ./machine { State }
-import ./route { Route }
+import ./machine { Cartridge, State }
+import ./route { Route, played }
 
 // A state, and the route that led to it from power-on.
 pub data Save { state: State, route: Route }
+
+// Playing the save's route gives exactly its state, and the game isn't won yet.
+pub spec fn Save.is_faithful(self, cartridge: Cartridge) -> Bool {
+  @state == played(cartridge, @route) and not @state.has_won
+}
 
 pub type Capacity = Int where it >= 1
 

@@ -87,3 +87,10 @@ pub fn State.run_frame(edit self, cartridge: Cartridge, buttons: Buttons) {
     }
   }
 }
+
+// The same as `run_frame`, in a form that claims can use.
+pub fn State.after_frame(self, cartridge: Cartridge, buttons: Buttons) -> State {
+  var next = copy self
+  next.run_frame(cartridge, buttons)
+  next
+}

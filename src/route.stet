@@ -56,12 +56,44 @@ fn parse_buttons(names: Str) -> Buttons? {
 // Plays a route from power-on, and returns the state after each frame. If the game is won, it stops
 // at that frame.
 pub fn replay(cartridge: Cartridge, route: [Buttons]) -> List<State> {
+  claim result.size <= route.size
+  claim every at, state in result { state == played(cartridge, route[..at + 1]) }
+  claim if wins_exactly(cartridge, route) { result.size == route.size }
+
   var state = machine.power_on(), states = List<State>()
-  for buttons in route {
+  for frame, buttons in route {
+    invariant states.size == frame and state == played(cartridge, route[..frame])
+    invariant every at, earlier in states { earlier == played(cartridge, route[..at + 1]) }
+
     state.run_frame(cartridge, buttons)
     states.push(state)
-    if state.has_won { break }
+    prove state == played(cartridge, route[..frame + 1])
+    if state.has_won {
+      proof if frame + 1 < route.size { stays_won(cartridge, route, frame + 1, route.size - 1) }
+      break
+    }
   }
 
   states
+}
+
+// The state that a route leads to from power-on.
+pub spec fn played(cartridge: Cartridge, route: [Buttons]) -> State {
+  last = route.last() else return machine.power_on()
+  played(cartridge, route[..route.size - 1]).after_frame(cartridge, last)
+}
+
+// The route wins in its last frame, and not before.
+pub spec fn wins_exactly(cartridge: Cartridge, route: [Buttons]) -> Bool {
+  route.size > 0
+    and played(cartridge, route).has_won
+    and not played(cartridge, route[..route.size - 1]).has_won
+}
+
+proof fn stays_won(cartridge: Cartridge, route: [Buttons], won_at: Int, later: Int) {
+  require 0 <= won_at <= later <= route.size, played(cartridge, route[..won_at]).has_won
+  decreases later
+  claim played(cartridge, route[..later]).has_won
+
+  if won_at < later { stays_won(cartridge, route, won_at, later - 1) }
 }

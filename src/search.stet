@@ -7,7 +7,7 @@
 import ./archive { Archive, Capacity, Save }
 import ./machine { Buttons, Cartridge }
 import ./novelty { Seen }
-import ./route { Route }
+import ./route { Route, played, wins_exactly }
 
 const longest_hold = 8
 
@@ -32,8 +32,12 @@ type Robot { archive: Archive, seen: Seen, best: Route? = none, effort: Effort =
 // Searches until no branch is left that could win sooner than the best route. That always comes,
 // since each branch that's kept uses up one of the 65,536 pairs of an address and a value.
 pub fn explore(cartridge: Cartridge, capacity: Capacity) -> Findings {
+  claim if result.best is some(best) { wins_exactly(cartridge, best) }
+
   var robot = Robot.new(capacity), frame = 0
   while not robot.is_finished(frame) {
+    invariant robot.is_faithful(cartridge)
+
     frame += 1
     for length in hold_lengths { robot.branch_all(cartridge, frame - length, length) }
     robot.archive.drop_through(frame - longest_hold)
@@ -59,6 +63,9 @@ fn Robot.is_finished(self, frame: Int) -> Bool {
 
 // Tries every choice of buttons, for `length` frames, on each save that was made at `start_frame`.
 fn Robot.branch_all(edit self, cartridge: Cartridge, start_frame: Int, length: Size) {
+  proved require @is_faithful(cartridge)
+  claim @is_faithful(cartridge)
+
   for number in @archive.first_number..@archive.next_number() {
     parent = @archive.restore(number) else continue
     if parent.route.size != start_frame { continue }
@@ -67,8 +74,17 @@ fn Robot.branch_all(edit self, cartridge: Cartridge, start_frame: Int, length: S
 }
 
 fn Robot.branch(edit self, cartridge: Cartridge, parent: Save, buttons: Buttons, length: Size) {
+  proved require @is_faithful(cartridge), parent.is_faithful(cartridge)
+  claim @is_faithful(cartridge)
+
   var state = parent.state, held = 0
   while held < length and not state.has_won {
+    invariant held >= 0
+    invariant state == played(cartridge, with_hold(parent.route, buttons, held))
+    invariant if state.has_won {
+      wins_exactly(cartridge, with_hold(parent.route, buttons, held))
+    }
+
     state.run_frame(cartridge, buttons)
     held += 1
   }
@@ -87,5 +103,22 @@ fn Robot.branch(edit self, cartridge: Cartridge, parent: Save, buttons: Buttons,
 }
 
 fn extended(route: Route, buttons: Buttons, frames: Size) -> Route {
+  claim result == with_hold(route, buttons, frames)
+
   route + List.filled(frames, buttons)
+}
+
+spec fn with_hold(route: [Buttons], buttons: Buttons, frames: Int) -> [Buttons] {
+  claim result.size == route.size + max(frames, 0)
+  claim every at in 0..result.size {
+    result[at] == if at < route.size { route[at] } else { buttons }
+  }
+
+  if frames <= 0 { route } else { with_hold(route, buttons, frames - 1) + [buttons] }
+}
+
+// All that the robot holds would come out the same if it were played from power-on.
+spec fn Robot.is_faithful(self, cartridge: Cartridge) -> Bool {
+  (every save in @archive.saves { save.is_faithful(cartridge) })
+    and (@best is none or (@best is some(best) and wins_exactly(cartridge, best)))
 }
