@@ -33,10 +33,12 @@ type Robot { archive: Archive, seen: Seen, best: Route? = none, effort: Effort =
 // since each branch that's kept uses up one of the 65,536 pairs of an address and a value.
 pub fn explore(cartridge: Cartridge, capacity: Capacity) -> Findings {
   claim if result.best is some(best) { wins_exactly(cartridge, best) }
+  claim result.effort.most_archived <= capacity
 
   var robot = Robot.new(capacity), frame = 0
   while not robot.is_finished(frame) {
     invariant robot.is_faithful(cartridge)
+    invariant robot.effort.most_archived <= robot.archive.capacity == capacity
 
     frame += 1
     for length in hold_lengths { robot.branch_all(cartridge, frame - length, length) }
@@ -76,6 +78,21 @@ fn Robot.branch_all(edit self, cartridge: Cartridge, start_frame: Int, length: S
 fn Robot.branch(edit self, cartridge: Cartridge, parent: Save, buttons: Buttons, length: Size) {
   proved require @is_faithful(cartridge), parent.is_faithful(cartridge)
   claim @is_faithful(cartridge)
+
+  // The archive only changes if the branch shows something new, and then that isn't new any more.
+  claim identical(@archive, old @archive)
+    or (@archive.saves.last() is some(kept)
+      and not (old @seen).has_all(kept.state.memory)
+      and @seen.has_all(kept.state.memory))
+
+  // A save that's still in the archive is as it was, and that includes the parent.
+  claim every number in @archive.first_number..(old @archive).next_number() {
+    @archive.saves[number - @archive.first_number]
+      == (old @archive).saves[number - (old @archive).first_number]
+  }
+
+  // The best route never gets slower.
+  claim if old @best is some(before) { @best is some(best) and best.size <= before.size }
 
   var state = parent.state, held = 0
   while held < length and not state.has_won {
