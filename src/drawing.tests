@@ -1,7 +1,9 @@
 import ./route
 
 fn drawing_of(holds: [Text]) -> Drawing {
-  draw(route.replay(maze.cartridge(:original), route.from_words(holds)))
+  var trail = Trail.new()
+  _ = route.replay(maze.cartridge(:original), route.from_words(holds), state => trail.follow(state))
+  trail.draw()
 }
 
 fn corner(drawing: Drawing) -> List<Text> {
@@ -30,13 +32,14 @@ test "an empty route leaves the maze bare" {
 }
 
 test "a wall that's jumped is marked" {
-  states = [(6, 14), (23, 14), (28, 14)].map(((x, y)) => {
+  var trail = Trail.new()
+  for (x, y) in [(6, 14), (23, 14), (28, 14)] {
     var state = machine.power_on()
     state.memory[..2].copy_from([u8(x), u8(y)])
-    state
-  })
+    trail.follow(state)
+  }
 
-  drawing = draw(states)
+  drawing = trail.draw()
   expect drawing.slips == 1
   expect drawing.picture.lines()[3].starts_with("██→ → → → → **@ ")
 }

@@ -2,7 +2,7 @@
 import cli
 import io
 import ./archive { Capacity }
-import ./drawing
+import ./drawing { Trail }
 import ./machine { Cartridge }
 import ./maze
 import ./route
@@ -64,10 +64,11 @@ fn show_search(cartridge: Cartridge, capacity: Capacity) -> u8 {
 }
 
 fn show_replay(cartridge: Cartridge, inputs: route.Route) -> u8 {
-  states = route.replay(cartridge, inputs)
-  path = drawing.draw(states)
-  has_won = states.last()?.has_won else false
-  frames = states.size.with_noun("frame", "frames")
+  var trail = Trail.new()
+  ending = route.replay(cartridge, inputs, state => trail.follow(state))
+  path = trail.draw()
+  has_won = ending.state.has_won
+  frames = ending.frames.with_noun("frame", "frames")
   outcome = if has_won { "Won in {frames}" } else { "Not won after {frames}" }
   slips = if path.slips > 0 { "{path.slips.with_noun("wall", "walls")} (**)" } else { "no walls" }
   Console.print("{path.picture}{outcome}, slipping through {slips}.")

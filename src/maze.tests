@@ -19,7 +19,7 @@ fn moved(edition: Edition, x: u8, y: u8, holds: [Text]) -> Position {
 
 test "the player starts on the S" {
   expect symbol_at(start) == 'S'
-  expect position(route.replay(cartridge(:original), [0])[0].memory) == start
+  expect position(route.replay(cartridge(:original), [0], _ => {}).state.memory) == start
 }
 
 // These start in the bottom corridor, which has a wall from x = 72 to x = 75.

@@ -53,28 +53,28 @@ fn parse_buttons(names: Str) -> Buttons? {
   buttons
 }
 
-// Plays a route from power-on, and returns the state after each frame. If the game is won, it stops
-// at that frame.
-pub fn replay(cartridge: Cartridge, route: [Buttons]) -> List<State> {
-  claim result.size <= route.size
-  claim every at, state in result { state == played(cartridge, route[..at + 1]) }
-  claim if wins_exactly(cartridge, route) { result.size == route.size }
+pub data Ending { state: State, frames: Size }
 
-  var state = machine.power_on(), states = List<State>()
+// Plays a route from power-on, and passes `watch` the state after each frame. If the game is won,
+// it stops at that frame.
+pub fn replay(cartridge: Cartridge, route: [Buttons], watch: fn(State)) -> Ending {
+  claim result.frames <= route.size and result.state == played(cartridge, route[..result.frames])
+  claim if wins_exactly(cartridge, route) { result.state.has_won and result.frames == route.size }
+
+  var state = machine.power_on()
   for frame, buttons in route {
-    invariant states.size == frame and state == played(cartridge, route[..frame])
-    invariant every at, earlier in states { earlier == played(cartridge, route[..at + 1]) }
+    invariant state == played(cartridge, route[..frame])
 
     state.run_frame(cartridge, buttons)
-    states.push(state)
+    watch(state)
     prove state == played(cartridge, route[..frame + 1])
     if state.has_won {
       proof if frame + 1 < route.size { stays_won(cartridge, route, frame + 1, route.size - 1) }
-      break
+      return Ending { state, frames: frame + 1 }
     }
   }
 
-  states
+  Ending { state, frames: route.size }
 }
 
 // The state that a route leads to from power-on.

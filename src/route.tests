@@ -42,7 +42,11 @@ test "a replay stops at the frame that wins" {
   program.emit([:read_buttons, :store(0)])
   program.unless_zero((edit pressed) => pressed.emit([:win]))
   cartridge = program.finish([])
-  expect replay(cartridge, [0, 0]).map(state => state.has_won) == [false, false]
-  expect replay(cartridge, [0, 9, 3]).map(state => (state.memory[0], state.has_won))
-    == [(0, false), (9, true)]
+  lost = replay(cartridge, [0, 0], _ => {})
+  expect lost.frames == 2 and not lost.state.has_won
+
+  var watched = List<(u8, Bool)>()
+  won = replay(cartridge, [0, 9, 3], state => watched.push((state.memory[0], state.has_won)))
+  expect won.frames == 2 and won.state.has_won
+  expect watched == [(0, false), (9, true)]
 }

@@ -66,7 +66,7 @@ fn plain_best(cartridge: Cartridge, capacity: Int) -> Route? {
     for length in [8, 4, 2, 1] {
       for number in 0..kept.size {
         if number < kept.size - capacity or kept[number].size + length != frame { continue }
-        parent = route.replay(cartridge, kept[number]).last() else machine.power_on()
+        parent = route.replay(cartridge, kept[number], _ => {}).state
         for buttons in choices {
           var state = copy parent, inputs = kept[number]
           while inputs.size < frame and not state.has_won {
@@ -113,8 +113,8 @@ test "it reports what a plain search does, within its limit" (seed: u32, capacit
   expect findings.best == plain_best(game, capacity)
   expect findings.effort.most_archived <= capacity
   if findings.best is some(best) {
-    states = route.replay(game, best)
-    expect states.size == best.size and states[best.size - 1].has_won
+    ending = route.replay(game, best, _ => {})
+    expect ending.frames == best.size and ending.state.has_won
   }
 }
 

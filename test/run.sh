@@ -43,3 +43,7 @@ check_route --patched
 run 0 search --archive 64
 expect_line 'Kept .* states, at most 64 at once\.'
 check_route
+
+# A day of play is replayed without keeping its states.
+run 1 replay $(yes wait:999 | head -n 5000)
+expect_line 'Not won after 4,995,000 frames, .*'
