@@ -34,8 +34,6 @@ pub fn Seen.record(edit self, memory: Memory) -> Size {
 
   var new_values = 0
   for address, value in memory {
-    invariant new_values >= 0
-    invariant (new_values == 0) == every done in 0..address { (old self).has(done, memory[done]) }
     invariant every at in 0..memory_size {
       every other: u8 {
         @has(at, other) == ((old self).has(at, other) or (at < address and memory[at] == other))

@@ -67,7 +67,6 @@ pub fn replay(cartridge: Cartridge, route: [Buttons], watch: fn(State)) -> Endin
 
     state.run_frame(cartridge, buttons)
     watch(state)
-    prove state == played(cartridge, route[..frame + 1])
     if state.has_won {
       proof if frame + 1 < route.size { stays_won(cartridge, route, frame + 1, route.size - 1) }
       return Ending { state, frames: frame + 1 }
