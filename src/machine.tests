@@ -1,8 +1,4 @@
-fn cartridge_of(program: [Instruction], data: [u8] = []) -> Cartridge {
-  var code = [Instruction.end_frame; code_size]
-  for at, instruction in program.first_items(code_size) { code[at] = instruction }
-  Cartridge { code, data: copy data }
-}
+import ./samples { cartridge_of }
 
 fn after_frames(start: State, cartridge: Cartridge, inputs: [Buttons]) -> State {
   var state = start

@@ -1,0 +1,243 @@
+// Translates a cartridge's code into a circuit: gates that work out a frame without any jumps.
+//
+// Both ways of each jump are computed, and a gate then chooses between them. So every choice of
+// buttons takes the same steps, and a vector can play them all at once.
+import ./machine { Address, Cartridge, Instruction, code_size }
+
+// The limits of a circuit. A cartridge that needs more isn't translated.
+pub const max_gates = 128
+pub const max_cells = 16  // for the inputs, and for the outputs
+pub const max_stores = 4
+
+// The byte that the gate at this place in the list puts out.
+pub type Wire = Size
+
+// A gate only uses the wires of earlier gates.
+pub type Gate =
+  | number(u8)
+  | buttons
+  | input(Size)  // what this one of the inputs held when the frame began
+  | sum(Wire, Wire)
+  | difference(Wire, Wire)
+  | masked(Wire, u8)
+  | half(Wire)
+  | data(Wire, Wire)           // the cartridge's data, by page and place
+  | if_zero(Wire, Wire, Wire)  // the second if the first is 0, or else the third
+
+// An address that an instruction names, and its value when the frame ends.
+pub data Cell { address: Address, value: Wire }
+
+// An indexed store, which happens unless `is_reached` is 0.
+pub data Store { is_reached: Wire, address: Wire, value: Wire }
+
+// No store can hit an input or an output. The console has no indexed load, so nothing reads what
+// they write, and the inputs are all of the memory that a later frame can depend on.
+pub type Circuit {
+  pub readonly gates: List<Gate>,
+  pub readonly inputs: List<Cell>,   // the cells whose earlier value matters
+  pub readonly outputs: List<Cell>,  // the cells that a frame may change
+  pub readonly stores: List<Store>,  // in the order that they happen
+  pub readonly has_won: Wire,
+}
+
+// Returns none if the code may loop, if an indexed store may hit an address that another
+// instruction names, or if the circuit would be too large.
+pub fn translate(cartridge: Cartridge) -> Circuit? {
+  var translator = Translator {}
+  for at, instruction in cartridge.code {
+    translator.join_jumps_to(at)
+    if translator.path is some(path) { translator.path = translator.follow(path, instruction) }
+    if translator.jumps.any(jump => jump.target <= at) { return none }
+  }
+
+  // A path that runs off the end of the code goes round to its start.
+  if translator.path is not none { return none }
+  translator.join_jumps_to(end_of_frame)
+  translator.finish()
+}
+
+// The wires of the first two gates.
+const zero: Wire = 0
+const one: Wire = 1
+
+const end_of_frame = code_size
+
+// The console at one place in the code. Its wires only mean anything where `is_reached` isn't 0.
+type CodePath {
+  is_reached: Wire = one,
+  a: Wire = zero,
+  x: Wire = zero,
+  has_won: Wire = zero,
+  stored: Map<Address, Wire> = Map(),
+}
+
+type Jump { target: Int, path: CodePath }
+
+type Translator {
+  gates: List<Gate> = [:number(0), :number(1)],
+  inputs: List<Address> = [],
+  stores: List<Store> = [],
+  path: CodePath? = CodePath {},  // the one that comes from the instruction before
+  jumps: List<Jump> = [],         // those whose targets are still to come
+}
+
+// Returns the path that goes on to the next instruction, if any does.
+fn Translator.follow(edit self, take path: CodePath, instruction: Instruction) -> CodePath? {
+  match instruction {
+    :end_frame => return @jump(path, end_of_frame)
+    :win => return @jump(CodePath { ..path, has_won: one }, end_of_frame)
+    :read_buttons => path.a = @wire(:buttons)
+    :set(number) => path.a = @wire(:number(number))
+    :load(address) => path.a = @load(path, address)
+    :store(address) => path.stored[address] = path.a
+    :store_indexed(base) => {
+      address = @plus(path.x, base)
+      @stores.push(Store { is_reached: path.is_reached, address, value: path.a })
+    }
+    :set_index => path.x = path.a
+    :read_data => path.a = @wire(:data(path.x, path.a))
+    :add(address) => path.a = @wire(:sum(path.a, @load(path, address)))
+    :subtract(address) => path.a = @wire(:difference(path.a, @load(path, address)))
+    :add_number(number) => path.a = @plus(path.a, number)
+    :mask(bits) => path.a = @wire(:masked(path.a, bits))
+    :halve => path.a = @wire(:half(path.a))
+    :jump(target) => return @jump(path, target)
+    :jump_if_zero(target) => {
+      (if_zero, otherwise) = @split(path)
+      _ = @jump(if_zero, target)
+      return otherwise
+    }
+    :jump_unless_zero(target) => {
+      (if_zero, otherwise) = @split(path)
+      _ = @jump(otherwise, target)
+      return if_zero
+    }
+  }
+
+  path
+}
+
+fn Translator.jump(edit self, take path: CodePath, target: Int) -> CodePath? {
+  @jumps.push(Jump { target, path })
+  none
+}
+
+// Returns the path on which A is 0, and the one on which it isn't.
+fn Translator.split(edit self, path: CodePath) -> (CodePath, CodePath) {
+  if_zero = CodePath { ..path, is_reached: @choose(path.a, path.is_reached, zero) }
+  otherwise = CodePath { ..path, is_reached: @choose(path.a, zero, path.is_reached) }
+  (if_zero, otherwise)
+}
+
+// The latest jump is joined first, so that nested tests are undone from the inside.
+fn Translator.join_jumps_to(edit self, at: Int) {
+  while @jumps.find_last_where(jump => jump.target == at) is some(latest) {
+    jumped = @jumps.remove(latest).path
+    @path = if @path is some(path) { @join(path, jumped) } else { jumped }
+  }
+}
+
+// Two paths that came from one split are told apart by its test, which takes fewer gates.
+fn Translator.join(edit self, first: CodePath, second: CodePath) -> CodePath {
+  if @split_by(first, second) is some(test) { return @blend(test, first, second) }
+  if @split_by(second, first) is some(test) { return @blend(test, second, first) }
+  @blend(second.is_reached, first, second)
+}
+
+// Returns a wire that's 0 wherever one path is reached, and isn't wherever the other is.
+fn Translator.split_by(self, if_zero: CodePath, otherwise: CodePath) -> Wire? {
+  :if_zero(test, _, unless_zero) = @gates[if_zero.is_reached] else return none
+  :if_zero(other_test, at_zero, _) = @gates[otherwise.is_reached] else return none
+  if test == other_test and unless_zero == zero and at_zero == zero { test } else { none }
+}
+
+fn Translator.blend(edit self, test: Wire, if_zero: CodePath, otherwise: CodePath) -> CodePath {
+  var stored = Map<Address, Wire>()
+  for address in if_zero.stored.keys() + otherwise.stored.keys() {
+    stored[address] = @choose(test, @load(if_zero, address), @load(otherwise, address))
+  }
+
+  CodePath {
+    is_reached: @choose(test, if_zero.is_reached, otherwise.is_reached),
+    a: @choose(test, if_zero.a, otherwise.a),
+    x: @choose(test, if_zero.x, otherwise.x),
+    has_won: @choose(test, if_zero.has_won, otherwise.has_won),
+    stored,
+  }
+}
+
+// Makes an `if_zero` gate, leaving out any test that this one repeats.
+fn Translator.choose(edit self, test: Wire, if_zero: Wire, otherwise: Wire) -> Wire {
+  first = if @gates[if_zero] is :if_zero(inner, wire, _) and inner == test { wire } else { if_zero }
+  second = if @gates[otherwise] is :if_zero(inner, _, wire) and inner == test {
+    wire
+  } else {
+    otherwise
+  }
+
+  if first == second { first } else { @wire(:if_zero(test, first, second)) }
+}
+
+fn Translator.load(edit self, path: CodePath, address: Address) -> Wire {
+  if path.stored.get(address) is some(value) { return value }
+  @wire(:input(place_of(edit @inputs, address)))
+}
+
+fn Translator.plus(edit self, wire: Wire, number: u8) -> Wire {
+  @wire(:sum(wire, @wire(:number(number))))
+}
+
+// Equal gates share a wire.
+fn Translator.wire(edit self, gate: Gate) -> Wire { place_of(edit @gates, gate) }
+
+// Adds the item if the list doesn't have it.
+fn place_of<T: Equal>(edit items: List<T>, take item: T) -> Size {
+  from item
+
+  if items.find(item) is some(place) { return place }
+  items.push(item)
+  items.size - 1
+}
+
+fn Translator.finish(edit self) -> Circuit? {
+  end = @path else panic("code with no loops always ends its frame")
+  var inputs = List<Cell>()
+  for address in copy @inputs { inputs.push(Cell { address, value: @load(end, address) }) }
+  outputs = end.stored.map((address, value) => Cell { address, value })
+  cell_count = max(inputs.size, outputs.size)
+  if @gates.size > max_gates or cell_count > max_cells or @stores.size > max_stores { return none }
+
+  spans = spans_of(@gates)
+  for cell in inputs + outputs {
+    if @stores.any(store => spans[store.address].has(cell.address)) { return none }
+  }
+
+  Circuit { gates: @gates, inputs, outputs, stores: @stores, has_won: end.has_won }
+}
+
+// A wire's byte is always from `low` to `high`.
+type Span { low: u8 = 0, high: u8 = 255 }
+
+fn Span.has(self, byte: u8) -> Bool { @low <= byte <= @high }
+
+fn spans_of(gates: [Gate]) -> List<Span> {
+  var spans = List<Span>()
+  for gate in gates {
+    spans.push(match gate {
+      :number(number) => Span { low: number, high: number }
+      :sum(a, b) if spans[a].high.checked_add(spans[b].high) is some(high) => Span {
+        low: spans[a].low + spans[b].low,
+        high,
+      }
+      :masked(a, bits) => Span { high: min(spans[a].high, bits) }
+      :half(a) => Span { low: spans[a].low / 2, high: spans[a].high / 2 }
+      :if_zero(_, a, b) => Span {
+        low: min(spans[a].low, spans[b].low),
+        high: max(spans[a].high, spans[b].high),
+      }
+      else => Span {}
+    })
+  }
+
+  spans
+}

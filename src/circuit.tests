@@ -1,0 +1,86 @@
+import random
+import ./machine { Buttons, State, page_size }
+import ./maze { Edition }
+import ./samples { cartridge_of, tangled_game }
+
+// Works out a frame gate by gate.
+fn Circuit.after_frame(self, data: [u8], before: State, buttons: Buttons) -> State {
+  var wires = List<u8>()
+  for gate in @gates {
+    wires.push(match gate {
+      :number(number) => number
+      :buttons => buttons
+      :input(input) => before.memory[@inputs[input].address]
+      :sum(a, b) => wires[a] +% wires[b]
+      :difference(a, b) => wires[a] -% wires[b]
+      :masked(a, bits) => wires[a] & bits
+      :half(a) => wires[a] / 2
+      :data(page, place) => data.get(Int(wires[page]) * page_size + wires[place]) else 0
+      :if_zero(test, a, b) => if wires[test] == 0 { wires[a] } else { wires[b] }
+    })
+  }
+
+  for wire, span in spans_of(@gates) { expect span.has(wires[wire]) }
+
+  var memory = before.memory
+  for cell in @outputs { memory[cell.address] = wires[cell.value] }
+  for store in @stores {
+    if wires[store.is_reached] != 0 { memory[wires[store.address]] = wires[store.value] }
+  }
+
+  for cell in @inputs { expect memory[cell.address] == wires[cell.value] }
+  State { memory, has_won: wires[@has_won] != 0 }
+}
+
+fn expect_same_frames(cartridge: Cartridge, circuit: Circuit, seed: u32) {
+  var rng = random.new(seed), state = machine.power_on()
+  for _ in 0..50 {
+    for edit byte in state.memory[..8] { byte = u8(rng.below(1 << rng.between(1, 8))) }
+    buttons = Buttons(rng.below(64))
+    expect circuit.after_frame(cartridge.data, state, buttons)
+      == state.after_frame(cartridge, buttons)
+  }
+}
+
+test "a circuit works out the same frame as the console" (seed: u32) {
+  game = tangled_game(seed, 255)
+  if translate(game) is some(circuit) { expect_same_frames(game, circuit, seed) }
+}
+
+test "most generated games have a circuit" {
+  expect List
+      .filled_by(50, seed => tangled_game(u32(seed), 255))
+      .count(game => translate(game) is not none)
+    >= 40
+}
+
+test "the maze has a circuit, and its next frame depends on four bytes" {
+  game = maze.cartridge(each(Edition.all))
+  circuit = translate(game) else panic("the maze has no circuit")
+  expect circuit.inputs.map(cell => cell.address).sorted() == [0, 1, 2, 3]
+  expect_same_frames(game, circuit, u32(each(0..10)))
+}
+
+fn has_circuit(program: [Instruction]) -> Bool { translate(cartridge_of(program)) is not none }
+
+test "code that may loop has no circuit" {
+  expect not has_circuit([:jump(0)])
+  expect not has_circuit([:read_buttons, :halve, :jump_unless_zero(1)])
+  expect not has_circuit(List.filled(code_size, :set_index))
+  expect has_circuit([:end_frame, :jump(0)])
+}
+
+test "an indexed store has to stay clear of the addresses that are named" {
+  named: Instruction = each(:load(20), :store(20))
+  expect has_circuit([named, :read_buttons, :mask(7), :set_index, :store_indexed(each(12, 21))])
+  expect not has_circuit([named, :read_buttons, :mask(7), :set_index, :store_indexed(each(13, 20))])
+  expect not has_circuit([named, :read_buttons, :mask(31), :set_index, :store_indexed(250)])
+}
+
+test "a circuit has limits" {
+  extra = each(0, 1)
+  expect has_circuit(List.filled(max_gates - 2 + extra, :halve)) == (extra == 0)
+  expect has_circuit(List.filled_by(max_cells + extra, at => :load(u8(at)))) == (extra == 0)
+  expect has_circuit(List.filled_by(max_cells + extra, at => :store(u8(at)))) == (extra == 0)
+  expect has_circuit(List.filled(max_stores + extra, :store_indexed(0))) == (extra == 0)
+}
