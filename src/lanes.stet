@@ -1,0 +1,108 @@
+// Plays a frame on 64 consoles at once, each in one lane of a vector.
+//
+// The functions here are inline, so if a Game is a constant, its circuit is unrolled into a vector
+// instruction or two for each gate.
+import hint
+import masks { Lane64 }
+import ./circuit { Circuit, max_cells, max_gates }
+import ./machine { Cartridge, page_size }
+
+pub const lane_count = 64
+
+pub type Lane = Lane64
+
+// A byte for each lane.
+pub type Row = [u8; lane_count]
+
+// A bit for each lane.
+pub type Lanes = u64
+
+// A row for each of a circuit's inputs or outputs, and for each of its gates.
+pub type Cells = [Row; max_cells]
+pub type Wires = [Row; max_gates]
+
+pub inline fn row_of(byte: fn(Lane) -> u8) -> Row {
+  var row: Row = [0; lane_count]
+  for lane in 0..lane_count { row[lane] = byte(lane) }
+  row
+}
+
+pub inline fn lanes_where(test: fn(Lane) -> Bool) -> Lanes { masks.bitmask_x64(test) }
+
+// One instruction can look up every lane in a table of this many bytes.
+const corner_size = 64
+
+// A cartridge that's ready to be played in lanes. The corner of its data, which is the start of its
+// first pages, is also laid out in both directions.
+pub type Game {
+  pub readonly circuit: Circuit,
+  data: List<u8>,
+  by_page: [[u8; corner_size]; corner_size],
+  by_place: [[u8; corner_size]; corner_size],
+}
+
+// Returns none if the cartridge has no circuit.
+pub fn Game.of(cartridge: Cartridge) -> Game? {
+  var game = Game {
+    circuit: try circuit.translate(cartridge),
+    data: cartridge.data,
+    by_page: [[0; corner_size]; corner_size],
+    by_place: [[0; corner_size]; corner_size],
+  }
+
+  for page in 0..corner_size {
+    for place in 0..corner_size {
+      byte = data_at(cartridge.data, u8(page), u8(place))
+      game.by_page[page][place] = byte
+      game.by_place[place][page] = byte
+    }
+  }
+
+  game
+}
+
+// Plays a frame, leaves `inputs` ready for the next one, and returns what's on each wire. A lane
+// that has won isn't stopped, so it's for the caller to ignore.
+pub inline fn Game.run_frame(self, edit inputs: Cells, buttons: Row) -> Wires {
+  var wires: Wires = [[0; lane_count]; max_gates]
+  for at in 0..@circuit.gates.size {
+    wires[at] = match @circuit.gates[at] {
+      :number(number) => [number; lane_count]
+      :buttons => buttons
+      :input(input) => inputs[input]
+      :sum(a, b) => row_of(lane => wires[a][lane] +% wires[b][lane])
+      :difference(a, b) => row_of(lane => wires[a][lane] -% wires[b][lane])
+      :masked(a, bits) => row_of(lane => wires[a][lane] & bits)
+      :half(a) => row_of(lane => wires[a][lane] >> 1)
+      :data(page, place) => @read_data(wires[page], wires[place])
+      :if_zero(test, a, b) =>
+        row_of(lane => if wires[test][lane] == 0 { wires[a][lane] } else { wires[b][lane] })
+    }
+  }
+
+  for at in 0..@circuit.inputs.size { inputs[at] = wires[@circuit.inputs[at].value] }
+  wires
+}
+
+// Lanes that started from one save mostly share either the page or the place with the first lane,
+// as when a pad moves something across a map. Then two small tables have all that they read.
+inline fn Game.read_data(self, pages: Row, places: Row) -> Row {
+  page = pages[0]
+  place = places[0]
+  strays = lanes_where(lane => pages[lane] != page) & lanes_where(lane => places[lane] != place)
+  outside = lanes_where(lane => (pages[lane] | places[lane]) >= corner_size)
+  if (strays | outside) != 0 { return read_each(@data, pages, places) }
+
+  same_page = @by_page[page % corner_size]
+  same_place = @by_place[place % corner_size]
+  along = row_of(lane => same_page[places[lane] % corner_size])
+  across = row_of(lane => same_place[pages[lane] % corner_size])
+  row_of(lane => if pages[lane] == page { along[lane] } else { across[lane] })
+}
+
+inline fn read_each(data: [u8], pages: Row, places: Row) -> Row {
+  hint.cold_path()
+  row_of(lane => data_at(data, pages[lane], places[lane]))
+}
+
+fn data_at(data: [u8], page: u8, place: u8) -> u8 { data.get(Int(page) * page_size + place) else 0 }

@@ -1,0 +1,54 @@
+import random
+import ./machine { State }
+import ./maze { Edition }
+import ./samples { cartridge_of, tangled_game }
+
+// Holds each choice of buttons in a lane, and on a plain console beside it.
+fn expect_same_frames(cartridge: Cartridge, game: Game, start: State) {
+  var inputs: Cells = [[0; lane_count]; max_cells], consoles = List.filled(lane_count, start)
+  for at, cell in game.circuit.inputs { inputs[at] = [start.memory[cell.address]; lane_count] }
+  for _ in 0..4 {
+    wires = game.run_frame(edit inputs, row_of(lane => u8(lane)))
+    for lane, edit console in consoles {
+      if console.has_won { continue }
+      var memory = console.memory
+      for cell in game.circuit.outputs { memory[cell.address] = wires[cell.value][lane] }
+      for store in game.circuit.stores {
+        if wires[store.is_reached][lane] == 0 { continue }
+        memory[wires[store.address][lane]] = wires[store.value][lane]
+      }
+
+      console.run_frame(cartridge, u8(lane))
+      expect console == State { memory, has_won: wires[game.circuit.has_won][lane] != 0 }
+    }
+  }
+}
+
+test "each lane plays as a console does" (seed: u32) {
+  cartridge = tangled_game(seed, 255)
+  if Game.of(cartridge) is some(game) { expect_same_frames(cartridge, game, machine.power_on()) }
+}
+
+test "each lane plays the maze as a console does" (edition: Edition, x: u8, y: u8, momentum: u8) {
+  cartridge = maze.cartridge(edition)
+  var start = machine.power_on()
+  start.memory[..4].copy_from([x % 160, y % 90, 8, momentum % 13])
+  expect_same_frames(cartridge, Game.of(cartridge) else panic("the maze has no circuit"), start)
+}
+
+test "data is read in line with the first lane, away from it, and outside the corner" (seed: u32) {
+  var rng = random.new(seed)
+  data = List.filled_by(70 * page_size, _ => u8(rng.below(256)))
+  game = Game.of(cartridge_of([], data)) else panic("an empty program has a circuit")
+  for limit in [corner_size, corner_size + 1, 256] {
+    var pages = [u8(rng.below(limit)); lane_count], places = [u8(rng.below(limit)); lane_count]
+    for lane in 1..lane_count {
+      edit moved = if rng.chance(0.5) { pages } else { places }
+      moved[lane] = u8(rng.below(limit))
+    }
+
+    if rng.chance(0.5) { pages[rng.below(lane_count)] = u8(rng.below(limit)) }
+    expect game.read_data(pages, places)
+      == row_of(lane => data.get(Int(pages[lane]) * page_size + places[lane]) else 0)
+  }
+}
