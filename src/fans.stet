@@ -16,6 +16,11 @@ pub data Hold { parent: SaveNumber, buttons: Buttons, frames: u8 }
 // The lanes of a fan that have won, and the frames that they took, added together.
 pub data Winners { lanes: Lanes = 0, frames: Size = 0 }
 
+pub fn Winners.add(edit self, lanes: Lanes, frames: Size) {
+  @lanes |= lanes
+  @frames += lanes.count_ones() * frames
+}
+
 // A dropped save's slot is used again, so there are only as many as were needed at one time.
 type Slot = u16
 
@@ -67,21 +72,33 @@ pub inline fn Fans.drop_before(edit self, number: Size) {
   }
 }
 
-// Lets `play` take a save's fan further.
-pub inline fn Fans.advance(
-  edit self,
-  number: Size,
-  input_count: Size,
-  play: fn(edit Cells, edit Winners),
-) {
-  require number >= @first_number
-
-  slot = @saves[number].slot
-  edit rows = @inputs[slot * input_count..][..input_count]
+pub inline fn Fans.inputs_of(self, number: SaveNumber, input_count: Size) -> Cells {
+  rows = @inputs[@slot_of(number) * input_count..][..input_count]
   var inputs: Cells = [[0; lane_count]; circuit.max_cells]
   for at in 0..input_count { inputs[at] = rows[at] }
-  play(edit inputs, edit @winners[slot])
+  inputs
+}
+
+pub inline fn Fans.winners_of(self, number: SaveNumber) -> Winners { @winners[@slot_of(number)] }
+
+// Keeps where a save's fan has got to.
+pub inline fn Fans.update(
+  edit self,
+  number: SaveNumber,
+  input_count: Size,
+  inputs: Cells,
+  winners: Winners,
+) {
+  slot = @slot_of(number)
+  @winners[slot] = winners
+  edit rows = @inputs[slot * input_count..][..input_count]
   for at in 0..input_count { rows[at] = inputs[at] }
+}
+
+inline fn Fans.slot_of(self, number: SaveNumber) -> Slot {
+  require number >= @first_number
+
+  @saves[number].slot
 }
 
 // The route from power-on that ends with this hold.

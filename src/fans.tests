@@ -5,10 +5,9 @@ fn Fans.add_pair(edit self, parent: SaveNumber, first: u8, second: u8) {
 }
 
 // Returns the inputs in a save's last lane.
-fn Fans.pair(edit self, number: Size) -> (u8, u8) {
-  var pair = (u8(0), u8(0))
-  @advance(number, input_count, (edit inputs, edit _) => pair = (inputs[0][63], inputs[1][63]))
-  pair
+fn Fans.pair(self, number: SaveNumber) -> (u8, u8) {
+  inputs = @inputs_of(number, input_count)
+  (inputs[0][63], inputs[1][63])
 }
 
 test "a full archive drops its oldest save, and the others keep their numbers" {
@@ -23,16 +22,15 @@ test "a full archive drops its oldest save, and the others keep their numbers" {
 test "playing a fan changes no other, and leaves nothing for the slot's next save" {
   var fans = Fans.new(9, input_count)
   fans.add_pair(0, 1, 2)
-  fans.advance(0, input_count, (edit inputs, edit winners) => {
-    inputs[1][63] = 7
-    winners = Winners { lanes: 1, frames: 1 }
-  })
-
+  var inputs = fans.inputs_of(0, input_count)
+  inputs[1][63] = 7
+  fans.update(0, input_count, inputs, Winners { lanes: 1, frames: 1 })
+  expect fans.winners_of(0).lanes == 1 and fans.winners_of(1) == Winners {}
   expect fans.pair(0) == (0, 7) and fans.pair(1) == (1, 2)
   fans.drop_before(1)
   fans.add_pair(1, 3, 4)
   expect fans.size() == 2 and fans.largest_size() == 2 and fans.pair(2) == (3, 4)
-  fans.advance(2, input_count, (edit _, edit winners) => { expect winners == Winners {} })
+  expect fans.winners_of(2) == Winners {}
 }
 
 test "a route goes back through saves that were dropped" {

@@ -3,10 +3,9 @@ import cli
 import io
 import ./archive { Capacity }
 import ./drawing { Trail }
-import ./machine { Cartridge }
-import ./maze
+import ./editions
+import ./maze { Edition }
 import ./route
-import ./search
 
 // Hunts for a fast route through a maze game on an invented console.
 data Options {
@@ -33,18 +32,18 @@ const exit_bad_usage: u8 = 2
 
 fn main() -> u8 {
   options = cli.read<Options>("speedrun") catch e { return cli.report(e) }
-  cartridge = maze.cartridge(if options.patched { :patched } else { :original })
+  edition: Edition = if options.patched { :patched } else { :original }
   match options.command else :search(SearchOptions {}) {
-    :search(limits) => show_search(cartridge, limits.archive)
+    :search(limits) => show_search(edition, limits.archive)
     :replay(holds) => {
       inputs = route.from_words(holds) catch e { return io.report(exit_bad_usage, "speedrun: {e}") }
-      show_replay(cartridge, inputs)
+      show_replay(edition, inputs)
     }
   }
 }
 
-fn show_search(cartridge: Cartridge, capacity: Capacity) -> u8 {
-  findings = search.explore(cartridge, capacity)
+fn show_search(edition: Edition, capacity: Capacity) -> u8 {
+  findings = editions.explore(edition, capacity)
   effort = findings.effort
   Console.print(
     "Played {effort.frames.with_commas()} frames in {effort.branches.with_commas()} branches."
@@ -60,12 +59,12 @@ fn show_search(cartridge: Cartridge, capacity: Capacity) -> u8 {
   Console.print("\nBest route, {best.size} frames:")
   for words in route.to_words(best).chunks(words_per_line) { Console.print("  {words.join(" ")}") }
   Console.print("")
-  show_replay(cartridge, best)
+  show_replay(edition, best)
 }
 
-fn show_replay(cartridge: Cartridge, inputs: route.Route) -> u8 {
+fn show_replay(edition: Edition, inputs: route.Route) -> u8 {
   var trail = Trail.new()
-  ending = route.replay(cartridge, inputs, state => trail.follow(state))
+  ending = route.replay(maze.cartridge(edition), inputs, state => trail.follow(state))
   path = trail.draw()
   has_won = ending.state.has_won
   frames = ending.frames.with_noun("frame", "frames")

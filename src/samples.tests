@@ -1,5 +1,6 @@
 // Cartridges for the tests of several modules.
 import random
+import ./assembler { Assembler }
 import ./machine { Cartridge, Instruction, code_size, page_size }
 
 pub fn cartridge_of(program: [Instruction], data: [u8] = []) -> Cartridge {
@@ -7,6 +8,57 @@ pub fn cartridge_of(program: [Instruction], data: [u8] = []) -> Cartridge {
   for at, instruction in program.first_items(code_size) { code[at] = instruction }
   Cartridge { code, data: copy data }
 }
+
+// A game that runs these instructions, and is won if they leave A at 0.
+pub fn game_of(instructions: [Instruction]) -> Cartridge {
+  var program = Assembler.new()
+  program.emit(instructions)
+  program.if_zero((edit done) => done.emit([:win]))
+  program.finish([])
+}
+
+// Holding down wins in 6 frames, and shows a new count in each. Holding up wins in `up_frames`, but
+// its counts are never new, since B shows them all in the first frame of a game that's then lost.
+// So that win is only found by a hold of 8, after the other one.
+pub fn race(up_frames: u8) -> Cartridge {
+  var program = Assembler.new()
+  program.emit([:load(0)])
+  program.unless_zero((edit lost) => lost.emit([:end_frame]))
+  program.emit([:read_buttons, :mask(32)])
+  program.unless_zero((edit b) => b.emit([
+    :store(0),
+    :read_buttons,
+    :mask(7),
+    :store(1),
+    :end_frame,
+  ]))
+  for (buttons, frames) in [(u8(1), up_frames), (2, 6)] {
+    program.emit([:read_buttons, :add_number(0 -% buttons)])
+    program.if_zero((edit held) => {
+      held.emit([:load(buttons), :add_number(1), :store(buttons), :add_number(0 -% frames)])
+      held.if_zero((edit done) => done.emit([:win]))
+    })
+  }
+
+  program.finish([])
+}
+
+pub const small_game_addresses = 3
+
+// A game that mixes the buttons into three small counters, and is won when they have a certain sum.
+pub fn small_game(seed: u32) -> Cartridge {
+  var rng = random.new(seed), instructions = List<Instruction>()
+  for address in 0..small_game_addresses {
+    instructions.extend([:read_buttons, :mask(u8(rng.below(2) << rng.below(3)))])
+    instructions.extend([:add(u8(address)), :add(u8(rng.below(small_game_addresses)))])
+    instructions.extend([:add_number(u8(rng.below(3))), :mask(7), :store(u8(address))])
+  }
+
+  instructions.extend([:add(0), :add(1), :add_number(u8(256 - rng.between(10, 21)))])
+  game_of(instructions)
+}
+
+pub type SmallCapacity = Int where 1 <= it <= 24
 
 // A short game with every kind of instruction. Its jumps go forward, but cross each other freely,
 // and most such games have a circuit. Each byte that it stores is first masked by `stored_bits`, so

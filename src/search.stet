@@ -9,13 +9,13 @@ import ./machine { Buttons, Cartridge }
 import ./novelty { Seen }
 import ./route { Route, played, wins_exactly }
 
-const longest_hold = 8
+pub const longest_hold = 8
 
 // Of two branches that end at the same frame, the longer hold and the one with fewer buttons go
 // first, since they make a route that's easier to play.
-const hold_lengths = [longest_hold, 4, 2, 1]
+pub const hold_lengths = [longest_hold, 4, 2, 1]
 
-const button_choices: List<Buttons> =
+pub const button_choices: List<Buttons> =
   List.filled_by(64, bits => Buttons(bits)).sorted_by(buttons => buttons.count_ones())
 
 pub data Effort {

@@ -1,14 +1,4 @@
-import random
-import ./assembler { Assembler }
-import ./machine { Instruction }
-
-// A game that runs these instructions, and is won if they leave A at 0.
-fn game_of(instructions: [Instruction]) -> Cartridge {
-  var program = Assembler.new()
-  program.emit(instructions)
-  program.if_zero((edit done) => done.emit([:win]))
-  program.finish([])
-}
+import ./samples { SmallCapacity, game_of, race, small_game, small_game_addresses }
 
 test "a win counts even if the memory shows nothing new" {
   findings = explore(game_of([:read_buttons, :add_number(256 - 37)]), 1)
@@ -22,32 +12,6 @@ test "a game that can't be won ends the search once nothing is new" {
   // Each choice of buttons but none at all is kept. With power-on, that makes 64 saves.
   expect findings.effort
     == Effort { frames: 64 * 64 * 15, branches: 64 * 64 * 4, kept: 63, most_archived: 64 }
-}
-
-// Holding down wins in 6 frames, and shows a new count in each. Holding up wins in `up_frames`, but
-// its counts are never new, since B shows them all in the first frame of a game that's then lost.
-// So that win is only found by a hold of 8, after the other one.
-fn race(up_frames: u8) -> Cartridge {
-  var program = Assembler.new()
-  program.emit([:load(0)])
-  program.unless_zero((edit lost) => lost.emit([:end_frame]))
-  program.emit([:read_buttons, :mask(32)])
-  program.unless_zero((edit b) => b.emit([
-    :store(0),
-    :read_buttons,
-    :mask(7),
-    :store(1),
-    :end_frame,
-  ]))
-  for (buttons, frames) in [(u8(1), up_frames), (2, 6)] {
-    program.emit([:read_buttons, :add_number(0 -% buttons)])
-    program.if_zero((edit held) => {
-      held.emit([:load(buttons), :add_number(1), :store(buttons), :add_number(0 -% frames)])
-      held.if_zero((edit done) => done.emit([:win]))
-    })
-  }
-
-  program.finish([])
 }
 
 test "a later win replaces the best one only if it's faster" {
@@ -89,23 +53,6 @@ fn plain_best(cartridge: Cartridge, capacity: Int) -> Route? {
 
   wins.min_by(inputs => inputs.size)
 }
-
-const small_game_addresses = 3
-
-// A game that mixes the buttons into three small counters, and is won when they have a certain sum.
-fn small_game(seed: u32) -> Cartridge {
-  var rng = random.new(seed), instructions = List<Instruction>()
-  for address in 0..small_game_addresses {
-    instructions.extend([:read_buttons, :mask(u8(rng.below(2) << rng.below(3)))])
-    instructions.extend([:add(u8(address)), :add(u8(rng.below(small_game_addresses)))])
-    instructions.extend([:add_number(u8(rng.below(3))), :mask(7), :store(u8(address))])
-  }
-
-  instructions.extend([:add(0), :add(1), :add_number(u8(256 - rng.between(10, 21)))])
-  game_of(instructions)
-}
-
-type SmallCapacity = Int where 1 <= it <= 24
 
 test "it reports what a plain search does, within its limit" (seed: u32, capacity: SmallCapacity) {
   game = small_game(seed)
