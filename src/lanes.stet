@@ -100,8 +100,8 @@ inline fn Game.read_data(self, pages: Row, places: Row) -> Row {
   row_of(lane => if pages[lane] == page { along[lane] } else { across[lane] })
 }
 
-inline fn read_each(data: [u8], pages: Row, places: Row) -> Row {
-  hint.cold_path()
+fn read_each(data: [u8], pages: Row, places: Row) -> Row {
+  hint.no_inline()
   row_of(lane => data_at(data, pages[lane], places[lane]))
 }
 
