@@ -12,6 +12,9 @@ pub const max_stores = 4
 // The byte that the gate at this place in the list puts out.
 pub type Wire = Size
 
+// Holds if the two wires carry the same byte.
+pub data Test { left: Wire, right: Wire }
+
 // A gate only uses the wires of earlier gates.
 pub type Gate =
   | number(u8)
@@ -20,15 +23,17 @@ pub type Gate =
   | sum(Wire, Wire)
   | difference(Wire, Wire)
   | masked(Wire, u8)
-  | half(Wire)
-  | data(Wire, Wire)           // the cartridge's data, by page and place
-  | if_zero(Wire, Wire, Wire)  // the second if the first is 0, or else the third
+  | shifted(Wire, Shift)      // to the right
+  | data(Wire, Wire)          // the cartridge's data, by page and place
+  | choice(Test, Wire, Wire)  // the first wire if the test holds, or else the second
+
+pub type Shift = Int where 1 <= it <= 7
 
 // An address that an instruction names, and its value when the frame ends.
 pub data Cell { address: Address, value: Wire }
 
-// An indexed store, which happens unless `is_reached` is 0.
-pub data Store { is_reached: Wire, address: Wire, value: Wire }
+// An indexed store, which happens unless `is_skipped` holds.
+pub data Store { is_skipped: Test, address: Wire, value: Wire }
 
 // No store can hit an input or an output. The console has no indexed load, so nothing reads what
 // they write, and the inputs are all of the memory that a later frame can depend on.
@@ -37,7 +42,7 @@ pub type Circuit {
   pub readonly inputs: List<Cell>,   // the cells whose earlier value matters
   pub readonly outputs: List<Cell>,  // the cells that a frame may change
   pub readonly stores: List<Store>,  // in the order that they happen
-  pub readonly has_won: Wire,
+  pub readonly is_unwon: Test,
 }
 
 // Returns none if the code may loop, if an indexed store may hit an address that another
@@ -46,7 +51,10 @@ pub fn translate(cartridge: Cartridge) -> Circuit? {
   var translator = Translator {}
   for at, instruction in cartridge.code {
     translator.join_jumps_to(at)
-    if translator.path is some(path) { translator.path = translator.follow(path, instruction) }
+    if translator.path.take() is some(path) {
+      translator.path = translator.follow(path, instruction)
+    }
+
     if translator.jumps.any(jump => jump.target <= at) { return none }
   }
 
@@ -92,7 +100,7 @@ fn Translator.follow(edit self, take path: CodePath, instruction: Instruction) -
     :store(address) => path.stored[address] = path.a
     :store_indexed(base) => {
       address = @plus(path.x, base)
-      @stores.push(Store { is_reached: path.is_reached, address, value: path.a })
+      @stores.push(Store { is_skipped: @is_zero(path.is_reached), address, value: path.a })
     }
     :set_index => path.x = path.a
     :read_data => path.a = @wire(:data(path.x, path.a))
@@ -100,7 +108,7 @@ fn Translator.follow(edit self, take path: CodePath, instruction: Instruction) -
     :subtract(address) => path.a = @wire(:difference(path.a, @load(path, address)))
     :add_number(number) => path.a = @plus(path.a, number)
     :mask(bits) => path.a = @wire(:masked(path.a, bits))
-    :halve => path.a = @wire(:half(path.a))
+    :halve => path.a = @halved(path.a)
     :jump(target) => return @jump(path, target)
     :jump_if_zero(target) => {
       (if_zero, otherwise) = @split(path)
@@ -124,8 +132,9 @@ fn Translator.jump(edit self, take path: CodePath, target: Int) -> CodePath? {
 
 // Returns the path on which A is 0, and the one on which it isn't.
 fn Translator.split(edit self, path: CodePath) -> (CodePath, CodePath) {
-  if_zero = CodePath { ..path, is_reached: @choose(path.a, path.is_reached, zero) }
-  otherwise = CodePath { ..path, is_reached: @choose(path.a, zero, path.is_reached) }
+  test = @is_zero(path.a)
+  if_zero = CodePath { ..path, is_reached: @choose(test, path.is_reached, zero) }
+  otherwise = CodePath { ..path, is_reached: @choose(test, zero, path.is_reached) }
   (if_zero, otherwise)
 }
 
@@ -133,7 +142,7 @@ fn Translator.split(edit self, path: CodePath) -> (CodePath, CodePath) {
 fn Translator.join_jumps_to(edit self, at: Int) {
   while @jumps.find_last_where(jump => jump.target == at) is some(latest) {
     jumped = @jumps.remove(latest).path
-    @path = if @path is some(path) { @join(path, jumped) } else { jumped }
+    @path = if @path.take() is some(path) { @join(path, jumped) } else { jumped }
   }
 }
 
@@ -141,41 +150,58 @@ fn Translator.join_jumps_to(edit self, at: Int) {
 fn Translator.join(edit self, first: CodePath, second: CodePath) -> CodePath {
   if @split_by(first, second) is some(test) { return @blend(test, first, second) }
   if @split_by(second, first) is some(test) { return @blend(test, second, first) }
-  @blend(second.is_reached, first, second)
+  @blend(@is_zero(second.is_reached), first, second)
 }
 
-// Returns a wire that's 0 wherever one path is reached, and isn't wherever the other is.
-fn Translator.split_by(self, if_zero: CodePath, otherwise: CodePath) -> Wire? {
-  :if_zero(test, _, unless_zero) = @gates[if_zero.is_reached] else return none
-  :if_zero(other_test, at_zero, _) = @gates[otherwise.is_reached] else return none
-  if test == other_test and unless_zero == zero and at_zero == zero { test } else { none }
+// Returns a test that holds wherever the first path is reached, and nowhere that the second is.
+fn Translator.split_by(self, first: CodePath, second: CodePath) -> Test? {
+  :choice(test, _, first_if_not) = @gates[first.is_reached] else return none
+  :choice(other_test, second_if_so, _) = @gates[second.is_reached] else return none
+  if test == other_test and first_if_not == zero and second_if_so == zero { test } else { none }
 }
 
-fn Translator.blend(edit self, test: Wire, if_zero: CodePath, otherwise: CodePath) -> CodePath {
+// Makes one path that's the first where the test holds, and the second elsewhere.
+fn Translator.blend(edit self, test: Test, first: CodePath, second: CodePath) -> CodePath {
   var stored = Map<Address, Wire>()
-  for address in if_zero.stored.keys() + otherwise.stored.keys() {
-    stored[address] = @choose(test, @load(if_zero, address), @load(otherwise, address))
+  for address in first.stored.keys() + second.stored.keys() {
+    stored[address] = @choose(test, @load(first, address), @load(second, address))
   }
 
   CodePath {
-    is_reached: @choose(test, if_zero.is_reached, otherwise.is_reached),
-    a: @choose(test, if_zero.a, otherwise.a),
-    x: @choose(test, if_zero.x, otherwise.x),
-    has_won: @choose(test, if_zero.has_won, otherwise.has_won),
+    is_reached: @choose(test, first.is_reached, second.is_reached),
+    a: @choose(test, first.a, second.a),
+    x: @choose(test, first.x, second.x),
+    has_won: @choose(test, first.has_won, second.has_won),
     stored,
   }
 }
 
-// Makes an `if_zero` gate, leaving out any test that this one repeats.
-fn Translator.choose(edit self, test: Wire, if_zero: Wire, otherwise: Wire) -> Wire {
-  first = if @gates[if_zero] is :if_zero(inner, wire, _) and inner == test { wire } else { if_zero }
-  second = if @gates[otherwise] is :if_zero(inner, _, wire) and inner == test {
-    wire
-  } else {
-    otherwise
-  }
+// Makes a `choice` gate, which skips any choice by the same test just before it.
+fn Translator.choose(edit self, test: Test, if_so: Wire, if_not: Wire) -> Wire {
+  first = if @gates[if_so] is :choice(inner, wire, _) and inner == test { wire } else { if_so }
+  second = if @gates[if_not] is :choice(inner, _, wire) and inner == test { wire } else { if_not }
+  if first == second { first } else { @wire(:choice(test, first, second)) }
+}
 
-  if first == second { first } else { @wire(:if_zero(test, first, second)) }
+// The console compares by subtracting, which a test has no need to wait for.
+fn Translator.is_zero(edit self, wire: Wire) -> Test {
+  match @gates[wire] {
+    :difference(left, right) => Test { left, right }
+    :sum(left, right) if @gates[right] is :number(number) => Test {
+      left,
+      right: @wire(:number(0 -% number)),
+    }
+    :choice(test, if_so, if_not) if if_so == zero and if_not == one => test
+    else => Test { left: wire, right: zero }
+  }
+}
+
+fn Translator.halved(edit self, wire: Wire) -> Wire {
+  match @gates[wire] {
+    :shifted(whole, shift) if Shift.of(shift + 1) is some(further) =>
+      @wire(:shifted(whole, further))
+    else => @wire(:shifted(wire, 1))
+  }
 }
 
 fn Translator.load(edit self, path: CodePath, address: Address) -> Wire {
@@ -204,6 +230,7 @@ fn Translator.finish(edit self) -> Circuit? {
   var inputs = List<Cell>()
   for address in copy @inputs { inputs.push(Cell { address, value: @load(end, address) }) }
   outputs = end.stored.map((address, value) => Cell { address, value })
+  is_unwon = @is_zero(end.has_won)
   cell_count = max(inputs.size, outputs.size)
   if @gates.size > max_gates or cell_count > max_cells or @stores.size > max_stores { return none }
 
@@ -212,7 +239,7 @@ fn Translator.finish(edit self) -> Circuit? {
     if @stores.any(store => spans[store.address].has(cell.address)) { return none }
   }
 
-  Circuit { gates: @gates, inputs, outputs, stores: @stores, has_won: end.has_won }
+  Circuit { gates: @gates, inputs, outputs, stores: @stores, is_unwon }
 }
 
 // A wire's byte is always from `low` to `high`.
@@ -230,8 +257,8 @@ fn spans_of(gates: [Gate]) -> List<Span> {
         high,
       }
       :masked(a, bits) => Span { high: min(spans[a].high, bits) }
-      :half(a) => Span { low: spans[a].low / 2, high: spans[a].high / 2 }
-      :if_zero(_, a, b) => Span {
+      :shifted(a, shift) => Span { low: spans[a].low >> shift, high: spans[a].high >> shift }
+      :choice(_, a, b) => Span {
         low: min(spans[a].low, spans[b].low),
         high: max(spans[a].high, spans[b].high),
       }

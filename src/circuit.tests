@@ -3,6 +3,8 @@ import ./machine { Buttons, State, page_size }
 import ./maze { Edition }
 import ./samples { cartridge_of, tangled_game }
 
+fn Test.holds_on(self, wires: [u8]) -> Bool { wires[@left] == wires[@right] }
+
 // Works out a frame gate by gate.
 fn Circuit.after_frame(self, data: [u8], before: State, buttons: Buttons) -> State {
   var wires = List<u8>()
@@ -14,9 +16,9 @@ fn Circuit.after_frame(self, data: [u8], before: State, buttons: Buttons) -> Sta
       :sum(a, b) => wires[a] +% wires[b]
       :difference(a, b) => wires[a] -% wires[b]
       :masked(a, bits) => wires[a] & bits
-      :half(a) => wires[a] / 2
+      :shifted(a, shift) => wires[a] >> shift
       :data(page, place) => data.get(Int(wires[page]) * page_size + wires[place]) else 0
-      :if_zero(test, a, b) => if wires[test] == 0 { wires[a] } else { wires[b] }
+      :choice(test, a, b) => if test.holds_on(wires) { wires[a] } else { wires[b] }
     })
   }
 
@@ -25,11 +27,11 @@ fn Circuit.after_frame(self, data: [u8], before: State, buttons: Buttons) -> Sta
   var memory = before.memory
   for cell in @outputs { memory[cell.address] = wires[cell.value] }
   for store in @stores {
-    if wires[store.is_reached] != 0 { memory[wires[store.address]] = wires[store.value] }
+    if not store.is_skipped.holds_on(wires) { memory[wires[store.address]] = wires[store.value] }
   }
 
   for cell in @inputs { expect memory[cell.address] == wires[cell.value] }
-  State { memory, has_won: wires[@has_won] != 0 }
+  State { memory, has_won: not @is_unwon.holds_on(wires) }
 }
 
 fn expect_same_frames(cartridge: Cartridge, circuit: Circuit, seed: u32) {
@@ -61,6 +63,11 @@ test "the maze has a circuit, and its next frame depends on four bytes" {
   expect_same_frames(game, circuit, u32(each(0..10)))
 }
 
+test "a byte can be halved any number of times" {
+  game = cartridge_of([:load(0)] + List.filled(each(0..12), Instruction.halve) + [:store(1)])
+  expect_same_frames(game, translate(game) else panic("this game has no circuit"), 1)
+}
+
 fn has_circuit(program: [Instruction]) -> Bool { translate(cartridge_of(program)) is not none }
 
 test "code that may loop has no circuit" {
@@ -79,7 +86,7 @@ test "an indexed store has to stay clear of the addresses that are named" {
 
 test "a circuit has limits" {
   extra = each(0, 1)
-  expect has_circuit(List.filled(max_gates - 2 + extra, :halve)) == (extra == 0)
+  expect has_circuit(List.filled(max_gates - 2 + extra, :mask(1))) == (extra == 0)
   expect has_circuit(List.filled_by(max_cells + extra, at => :load(u8(at)))) == (extra == 0)
   expect has_circuit(List.filled_by(max_cells + extra, at => :store(u8(at)))) == (extra == 0)
   expect has_circuit(List.filled(max_stores + extra, :store_indexed(0))) == (extra == 0)

@@ -7,7 +7,7 @@ import masks
 import ./archive { Capacity }
 import ./circuit { Circuit, Store, max_cells, max_stores }
 import ./fans { Fans, Hold, SaveNumber }
-import ./lanes { Cells, Game, Lane, Lanes, Row, Wires, lane_count, lanes_where, row_of }
+import ./lanes { Cells, Game, Lane, Lanes, Row, Wires, holds, lane_count, lanes_where, row_of }
 import ./machine { Memory, memory_size }
 import ./search { Effort, Findings, button_choices, hold_lengths, longest_hold }
 import ./sieve { Sieve }
@@ -116,7 +116,7 @@ inline fn Robot.play(edit self, game: Game, branching: Branching, edit writes: W
       writes.count += 1
     }
 
-    won = lanes_where(lane => wires[circuit.has_won][lane] != 0) & ~winners.lanes
+    won = lanes_where(lane => not holds(circuit.is_unwon, wires, lane)) & ~winners.lanes
     if won != 0 {
       winners.add(won, held)
       @count_win(branching.hold(masks.first_set_bit(won), held), branching.start_frame + held)
@@ -140,7 +140,7 @@ fn Robot.count_win(edit self, last_hold: Hold, frames: Size) {
 }
 
 inline fn StoreRows.of(store: Store, wires: Wires) -> StoreRows {
-  lanes = lanes_where(lane => wires[store.is_reached][lane] != 0)
+  lanes = lanes_where(lane => not holds(store.is_skipped, wires, lane))
   StoreRows { addresses: wires[store.address], values: wires[store.value], lanes }
 }
 

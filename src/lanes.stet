@@ -4,7 +4,7 @@
 // instruction or two for each gate.
 import hint
 import masks { Lane64 }
-import ./circuit { Circuit, max_cells, max_gates }
+import ./circuit { Circuit, Test, max_cells, max_gates }
 import ./machine { Cartridge, page_size }
 
 pub const lane_count = 64
@@ -28,6 +28,10 @@ pub inline fn row_of(byte: fn(Lane) -> u8) -> Row {
 }
 
 pub inline fn lanes_where(test: fn(Lane) -> Bool) -> Lanes { masks.bitmask_x64(test) }
+
+pub inline fn holds(test: Test, wires: Wires, lane: Lane) -> Bool {
+  wires[test.left][lane] == wires[test.right][lane]
+}
 
 // One instruction can look up every lane in a table of this many bytes.
 const corner_size = 64
@@ -73,10 +77,10 @@ pub inline fn Game.run_frame(self, edit inputs: Cells, buttons: Row) -> Wires {
       :sum(a, b) => row_of(lane => wires[a][lane] +% wires[b][lane])
       :difference(a, b) => row_of(lane => wires[a][lane] -% wires[b][lane])
       :masked(a, bits) => row_of(lane => wires[a][lane] & bits)
-      :half(a) => row_of(lane => wires[a][lane] >> 1)
+      :shifted(a, shift) => row_of(lane => wires[a][lane] >> shift)
       :data(page, place) => @read_data(wires[page], wires[place])
-      :if_zero(test, a, b) =>
-        row_of(lane => if wires[test][lane] == 0 { wires[a][lane] } else { wires[b][lane] })
+      :choice(test, a, b) =>
+        row_of(lane => if holds(test, wires, lane) { wires[a][lane] } else { wires[b][lane] })
     }
   }
 

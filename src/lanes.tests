@@ -14,12 +14,12 @@ fn expect_same_frames(cartridge: Cartridge, game: Game, start: State) {
       var memory = console.memory
       for cell in game.circuit.outputs { memory[cell.address] = wires[cell.value][lane] }
       for store in game.circuit.stores {
-        if wires[store.is_reached][lane] == 0 { continue }
+        if holds(store.is_skipped, wires, lane) { continue }
         memory[wires[store.address][lane]] = wires[store.value][lane]
       }
 
       console.run_frame(cartridge, u8(lane))
-      expect console == State { memory, has_won: wires[game.circuit.has_won][lane] != 0 }
+      expect console == State { memory, has_won: not holds(game.circuit.is_unwon, wires, lane) }
     }
   }
 }
