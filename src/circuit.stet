@@ -2,7 +2,7 @@
 //
 // Both ways of each jump are computed, and a gate then chooses between them. So every choice of
 // buttons takes the same steps, and a vector can play them all at once.
-import ./machine { Address, Cartridge, Instruction, code_size }
+import ./machine { Address, Buttons, Cartridge, Instruction, State, code_size, page_size }
 
 // The limits of a circuit. A cartridge that needs more isn't translated.
 pub const max_gates = 128
@@ -43,6 +43,49 @@ pub type Circuit {
   pub readonly outputs: List<Cell>,  // the cells that a frame may change
   pub readonly stores: List<Store>,  // in the order that they happen
   pub readonly is_unwon: Test,
+}
+
+// Only the first byte of each row is used. The compiler won't unroll a long loop over plain bytes.
+type WireRows = [[u8; 16]; max_gates]
+
+// Does what `State.run_frame` does with the cartridge that this circuit and data came from. In a
+// `simd fn`, a constant circuit's gates are unrolled into straight code.
+pub inline fn Circuit.run_frame(self, data: [u8], edit state: State, buttons: Buttons) {
+  if state.has_won { return }
+  var wires: WireRows = [[0; 16]; max_gates]
+  for at in 0..@gates.size {
+    wires[at][0] = match @gates[at] {
+      :number(number) => number
+      :buttons => buttons
+      :input(input) => state.memory[@inputs[input].address]
+      :sum(a, b) => wires[a][0] +% wires[b][0]
+      :difference(a, b) => wires[a][0] -% wires[b][0]
+      :masked(a, bits) => wires[a][0] & bits
+      :shifted(a, shift) => wires[a][0] >> shift
+      :data(page, place) => data_at(data, wires[page][0], wires[place][0])
+      :choice(test, a, b) => if test.holds_on(wires) { wires[a][0] } else { wires[b][0] }
+    }
+  }
+
+  for at in 0..@outputs.size {
+    state.memory[@outputs[at].address] = wires[@outputs[at].value][0]
+  }
+
+  for at in 0..@stores.size {
+    store = @stores[at]
+    if not store.is_skipped.holds_on(wires) {
+      state.memory[wires[store.address][0]] = wires[store.value][0]
+    }
+  }
+
+  state.has_won = not @is_unwon.holds_on(wires)
+}
+
+inline fn Test.holds_on(self, wires: WireRows) -> Bool { wires[@left][0] == wires[@right][0] }
+
+// What a `data` gate puts out.
+pub fn data_at(data: [u8], page: u8, place: u8) -> u8 {
+  data.get(Int(page) * page_size + place) else 0
 }
 
 // Returns none if the code may loop, if an indexed store may hit an address that another

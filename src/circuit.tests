@@ -1,46 +1,19 @@
 import random
-import ./machine { Buttons, State, page_size }
 import ./maze { Edition }
 import ./samples { cartridge_of, tangled_game }
-
-fn Test.holds_on(self, wires: [u8]) -> Bool { wires[@left] == wires[@right] }
-
-// Works out a frame gate by gate.
-fn Circuit.after_frame(self, data: [u8], before: State, buttons: Buttons) -> State {
-  var wires = List<u8>()
-  for gate in @gates {
-    wires.push(match gate {
-      :number(number) => number
-      :buttons => buttons
-      :input(input) => before.memory[@inputs[input].address]
-      :sum(a, b) => wires[a] +% wires[b]
-      :difference(a, b) => wires[a] -% wires[b]
-      :masked(a, bits) => wires[a] & bits
-      :shifted(a, shift) => wires[a] >> shift
-      :data(page, place) => data.get(Int(wires[page]) * page_size + wires[place]) else 0
-      :choice(test, a, b) => if test.holds_on(wires) { wires[a] } else { wires[b] }
-    })
-  }
-
-  for wire, span in spans_of(@gates) { expect span.has(wires[wire]) }
-
-  var memory = before.memory
-  for cell in @outputs { memory[cell.address] = wires[cell.value] }
-  for store in @stores {
-    if not store.is_skipped.holds_on(wires) { memory[wires[store.address]] = wires[store.value] }
-  }
-
-  for cell in @inputs { expect memory[cell.address] == wires[cell.value] }
-  State { memory, has_won: not @is_unwon.holds_on(wires) }
-}
 
 fn expect_same_frames(cartridge: Cartridge, circuit: Circuit, seed: u32) {
   var rng = random.new(seed), state = machine.power_on()
   for _ in 0..50 {
     for edit byte in state.memory[..8] { byte = u8(rng.below(1 << rng.between(1, 8))) }
     buttons = Buttons(rng.below(64))
-    expect circuit.after_frame(cartridge.data, state, buttons)
-      == state.after_frame(cartridge, buttons)
+    var after = copy state
+    circuit.run_frame(cartridge.data, edit after, buttons)
+    expect after == state.after_frame(cartridge, buttons)
+    if after.has_won {
+      circuit.run_frame(cartridge.data, edit after, 63 - buttons)
+      expect after == state.after_frame(cartridge, buttons)
+    }
   }
 }
 
@@ -90,4 +63,16 @@ test "a circuit has limits" {
   expect has_circuit(List.filled_by(max_cells + extra, at => :load(u8(at)))) == (extra == 0)
   expect has_circuit(List.filled_by(max_cells + extra, at => :store(u8(at)))) == (extra == 0)
   expect has_circuit(List.filled(max_stores + extra, :store_indexed(0))) == (extra == 0)
+}
+
+test "every wire stays within its span" (seed: u32, memory: [u8; 4], buttons: Buttons) {
+  game = tangled_game(seed, 255)
+  circuit = translate(game) else return
+  for wire, span in spans_of(circuit.gates) {
+    var state = machine.power_on()
+    state.memory[..4].copy_from(memory)
+    probe = Circuit { ..circuit, outputs: [Cell { address: 0, value: wire }], stores: [] }
+    probe.run_frame(game.data, edit state, buttons)
+    expect span.has(state.memory[0])
+  }
 }

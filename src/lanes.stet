@@ -4,8 +4,8 @@
 // instruction or two for each gate.
 import hint
 import masks { Lane64 }
-import ./circuit { Circuit, Test, max_cells, max_gates }
-import ./machine { Cartridge, page_size }
+import ./circuit { Circuit, Test, data_at, max_cells, max_gates }
+import ./machine { Cartridge }
 
 pub const lane_count = 64
 
@@ -40,7 +40,7 @@ const corner_size = 64
 // first pages, is also laid out in both directions.
 pub type Game {
   pub readonly circuit: Circuit,
-  data: List<u8>,
+  pub readonly data: List<u8>,
   by_page: [[u8; corner_size]; corner_size],
   by_place: [[u8; corner_size]; corner_size],
 }
@@ -108,5 +108,3 @@ fn read_each(data: [u8], pages: Row, places: Row) -> Row {
   hint.no_inline()
   row_of(lane => data_at(data, pages[lane], places[lane]))
 }
-
-fn data_at(data: [u8], page: u8, place: u8) -> u8 { data.get(Int(page) * page_size + place) else 0 }

@@ -1,5 +1,5 @@
 import random
-import ./machine { State }
+import ./machine { State, page_size }
 import ./maze { Edition }
 import ./samples { cartridge_of, tangled_game }
 

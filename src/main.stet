@@ -2,7 +2,6 @@
 import cli
 import io
 import ./archive { Capacity }
-import ./drawing { Trail }
 import ./editions
 import ./maze { Edition }
 import ./route
@@ -63,9 +62,9 @@ fn show_search(edition: Edition, capacity: Capacity) -> u8 {
 }
 
 fn show_replay(edition: Edition, inputs: route.Route) -> u8 {
-  var trail = Trail.new()
-  ending = route.replay(maze.cartridge(edition), inputs, state => trail.follow(state))
-  path = trail.draw()
+  played = editions.replay(edition, inputs)
+  ending = played.ending
+  path = played.trail.draw()
   has_won = ending.state.has_won
   frames = ending.frames.with_noun("frame", "frames")
   outcome = if has_won { "Won in {frames}" } else { "Not won after {frames}" }
