@@ -4,8 +4,18 @@ import ./maze { Position, layout, tile_pixels }
 
 type Tile = (Int, Int)
 
+const columns = layout[0].size
+const tile_count = layout.size * columns
+
+table Way | arrow: Str {
+  right   | "→ "
+  left    | "← "
+  down    | "↓ "
+  up      | "↑ "
+}
+
 // The tile that the player is on, and the way that they last went from each one that they've left.
-pub type Trail { tile: Tile, arrows: Map<Tile, Char> = Map() }
+pub type Trail { tile: Tile, ways: List<Way?> = List.filled(tile_count, none) }
 
 // Walls that the path went through are counted by the tile.
 pub data Drawing { picture: Text, slips: Size }
@@ -13,22 +23,30 @@ pub data Drawing { picture: Text, slips: Size }
 pub fn Trail.new() -> Trail { Trail { tile: tile_of(maze.start) } }
 
 // Takes the state after the next frame. A step that jumps over a tile marks that one too.
-pub fn Trail.follow(edit self, state: State) {
+pub inline fn Trail.follow(edit self, state: State) {
   target = tile_of(maze.position(state.memory))
+  if @tile != target { @walk_to(target) }
+}
+
+fn Trail.walk_to(edit self, target: Tile) {
   while @tile != target {
     (right, down) = ((target.0 - @tile.0).sign(), (target.1 - @tile.1).sign())
-    @arrows[@tile] = arrow(right, down)
+    if @tile.0 < columns and @tile.1 < layout.size {
+      @ways[@tile.1 * columns + @tile.0] = way_of(right, down)
+    }
+
     @tile = (@tile.0 + right, @tile.1 + down)
   }
 }
 
 pub fn Trail.draw(self) -> Drawing {
   var picture = "", slips = 0
+  picture.reserve(tile_count * "██".size + layout.size)
   for row, line in layout {
     for column, symbol in line.bytes {
-      passed = @arrows.get((column, row))
+      passed = @ways[row * columns + column]
       if symbol == '#' and passed is not none { slips += 1 }
-      picture.add(tile_text(symbol, passed, has_player: (column, row) == @tile))
+      add_tile(edit picture, symbol, passed, has_player: (column, row) == @tile)
     }
 
     picture.add("\n")
@@ -39,20 +57,21 @@ pub fn Trail.draw(self) -> Drawing {
 
 fn tile_of(position: Position) -> Tile { (position.x / tile_pixels, position.y / tile_pixels) }
 
-table arrow(right: Int, down: Int) -> Char {
-  1  | _ => '→'
-  -1 | _ => '←'
-  _  | 1 => '↓'
-  _  | _ => '↑'
+table way_of(right: Int, down: Int) -> Way {
+  1  | _ => :right
+  -1 | _ => :left
+  _  | 1 => :down
+  _  | _ => :up
 }
 
-fn tile_text(symbol: u8, passed: Char?, has_player: Bool) -> Text {
+inline fn add_tile(edit picture: Text, symbol: u8, passed: Way?, has_player: Bool) {
   match (symbol, passed) {
-    ('#', none) => "██"
-    ('#', some(_)) => "**"
-    ('S' | 'G', _) => "{Char(symbol)} "
-    _ if has_player => "@ "
-    (_, some(way)) => "{way} "
-    (_, none) => "  "
+    ('#', none) => picture.add("██")
+    ('#', some(_)) => picture.add("**")
+    ('S', _) => picture.add("S ")
+    ('G', _) => picture.add("G ")
+    _ if has_player => picture.add("@ ")
+    (_, some(way)) => picture.add(way.arrow)
+    (_, none) => picture.add("  ")
   }
 }

@@ -43,3 +43,51 @@ test "a wall that's jumped is marked" {
   expect drawing.slips == 1
   expect drawing.picture.lines()[3].starts_with("██→ → → → → **@ ")
 }
+
+// The drawing of a path through these tiles, kept in a Map.
+fn plain_drawing(tiles: [Tile]) -> Drawing {
+  var arrows = Map<Tile, Text>(), x = 1, y = 1
+  for (to_x, to_y) in tiles {
+    while (x, y) != (to_x, to_y) {
+      arrows[(x, y)] = if x < to_x {
+        "→"
+      } else if x > to_x {
+        "←"
+      } else if y < to_y {
+        "↓"
+      } else {
+        "↑"
+      }
+
+      (x, y) = (x + (to_x - x).sign(), y + (to_y - y).sign())
+    }
+  }
+
+  var picture = ""
+  for row, line in layout {
+    for column, symbol in line.bytes {
+      picture.add(match (symbol, arrows.get((column, row))) {
+        ('#', none) => "██"
+        ('#', some(_)) => "**"
+        ('S' | 'G', _) => "{Char(symbol)} "
+        _ if (column, row) == (x, y) => "@ "
+        (_, some(arrow)) => "{arrow} "
+        (_, none) => "  "
+      })
+    }
+
+    picture.add("\n")
+  }
+
+  Drawing { picture, slips: picture.count("**") }
+}
+
+test "any path is drawn as a plain version does, even outside the maze" (spots: List<(u8, u8)>) {
+  var trail = Trail.new(), state = machine.power_on()
+  for (x, y) in spots {
+    state.memory[..2].copy_from([x, y])
+    trail.follow(state)
+  }
+
+  expect trail.draw() == plain_drawing(spots.map(((x, y)) => (Int(x) / 4, Int(y) / 4)))
+}

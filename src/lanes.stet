@@ -36,13 +36,15 @@ pub inline fn holds(test: Test, wires: Wires, lane: Lane) -> Bool {
 // One instruction can look up every lane in a table of this many bytes.
 const corner_size = 64
 
+type Corner = [[u8; corner_size]; corner_size]
+
 // A cartridge that's ready to be played in lanes. The corner of its data, which is the start of its
 // first pages, is also laid out in both directions.
 pub type Game {
   pub readonly circuit: Circuit,
   pub readonly data: List<u8>,
-  by_page: [[u8; corner_size]; corner_size],
-  by_place: [[u8; corner_size]; corner_size],
+  by_page: Box<Corner>,
+  by_place: Box<Corner>,
 }
 
 // Returns none if the cartridge has no circuit.
@@ -50,8 +52,8 @@ pub fn Game.of(cartridge: Cartridge) -> Game? {
   var game = Game {
     circuit: try circuit.translate(cartridge),
     data: cartridge.data,
-    by_page: [[0; corner_size]; corner_size],
-    by_place: [[0; corner_size]; corner_size],
+    by_page: Box.of([[0; corner_size]; corner_size]),
+    by_place: Box.of([[0; corner_size]; corner_size]),
   }
 
   for page in 0..corner_size {
