@@ -26,6 +26,11 @@ type Slot = u16
 
 type Save { hold: Hold, slot: Slot }
 
+// Room that's reserved costs no memory until it's used, while a list that grows leaves its old
+// copies behind. These aren't limits.
+const reserved_slots = 256
+const reserved_saves = 2048
+
 pub type Fans {
   capacity: Capacity,
   pub readonly first_number: Size = 0,
@@ -39,6 +44,9 @@ pub type Fans {
 // which isn't a field so that the loops over it can be unrolled.
 pub inline fn Fans.new(capacity: Capacity, input_count: Size) -> Fans {
   var fans = Fans { capacity }
+  fans.inputs.reserve(min(capacity, reserved_slots) * input_count)
+  fans.winners.reserve(min(capacity, reserved_slots))
+  fans.saves.reserve(reserved_saves)
   fans.add(Hold { parent: 0, buttons: 0, frames: 0 }, input_count, _ => 0)
   fans
 }

@@ -150,7 +150,7 @@ fn StoreRows.happens_in(self, lane: Lane) -> Bool { ((@lanes >> lane) & 1) == 1 
 inline fn Writes.record(edit self, circuit: Circuit, lane: Lane, edit sieve: Sieve) -> Bool {
   var is_new = false
   for at in 0..circuit.outputs.size {
-    is_new = sieve.record(circuit.outputs[at].address, @outputs[at][lane]) | is_new
+    is_new = sieve.record_by_address(circuit.outputs[at].address, @outputs[at][lane]) | is_new
   }
 
   // A value that was overwritten was never shown, so each address is read back after all the

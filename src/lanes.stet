@@ -106,6 +106,8 @@ inline fn Game.read_data(self, pages: Row, places: Row) -> Row {
   row_of(lane => if pages[lane] == page { along[lane] } else { across[lane] })
 }
 
+// If this loop is inlined, the compiler makes no AVX-512 version of the search. `stet build -v`
+// says whether it made one.
 fn read_each(data: [u8], pages: Row, places: Row) -> Row {
   hint.no_inline()
   row_of(lane => data_at(data, pages[lane], places[lane]))

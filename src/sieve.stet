@@ -24,9 +24,14 @@ pub inline fn Sieve.new() -> Sieve {
 
 // Returns whether the value was new at this address.
 pub inline fn Sieve.record(edit self, address: Address, value: u8) -> Bool {
+  @lines[value][address / 4] |= address_bits[address % 64]
+  @record_by_address(address, value)
+}
+
+// The same in half the work, for an address that's never passed to `maybe_new`.
+pub inline fn Sieve.record_by_address(edit self, address: Address, value: u8) -> Bool {
   is_new = value_bit(@lines[address], value) == 0
   @lines[address][value / 4] |= value_bits[value % 64]
-  @lines[value][address / 4] |= address_bits[address % 64]
   is_new
 }
 
