@@ -30,6 +30,28 @@ const exit_not_won: u8 = 1
 const exit_bad_usage: u8 = 2
 
 fn main() -> u8 {
+  if simple_replay() is some((edition, inputs)) { return show_replay(edition, inputs) }
+  run_options()
+}
+
+// Reads `[--patched] replay HOLD...`, since `cli.read` takes longer over a route's many words than
+// playing them does. Any other command line, and any mistake, is left to that.
+fn simple_replay() -> (Edition, route.Route)? {
+  args = Env.args()
+  is_patched = (try args.first()) == "--patched"
+  command_at = Int(is_patched)
+  if (try args.get(command_at)) != "replay" { return none }
+
+  var inputs: route.Route = []
+  for word in args[command_at + 1..] {
+    (buttons, frames) = try route.parse_hold(word)
+    inputs.grow_by(frames, buttons)
+  }
+
+  (if is_patched { :patched } else { :original }, inputs)
+}
+
+fn run_options() -> u8 {
   options = cli.read<Options>("speedrun") catch e { return cli.report(e) }
   edition: Edition = if options.patched { :patched } else { :original }
   match options.command else :search(SearchOptions {}) {

@@ -15,6 +15,19 @@ test "a replay that doesn't win says so, and exits with 1" with scenarios {
   })
 }
 
+test "a replay is the same however its command line is written" with scenarios {
+  with_tool(() => {
+    // Only the original edition's lunges add to top speed, which the last corridor leaves room for.
+    holds = "down:8 right:16 down:8 left:16 down:8 right:8 down:8 left:8 down:8 right:8 down:8"
+      + " left:8 down:24 right+a+b:14"
+    original = run_command("replay {holds}")
+    patched = run_command("--patched replay {holds}")
+    expect original.exit_code == 1 and original != patched
+    expect run_command("replay -- {holds}") == original
+    expect run_command("--patched replay -- {holds}") == patched
+  })
+}
+
 test "a bad hold is refused" with scenarios {
   with_tool(() => {
     result = run_command("replay down:8 jump:2")

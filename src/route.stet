@@ -39,7 +39,8 @@ pub fn from_words(words: [Text]) -> Route {
   route
 }
 
-fn parse_hold(word: Str) -> (Buttons, Size)? {
+// Returns a word's buttons and its number of frames.
+pub fn parse_hold(word: Str) -> (Buttons, Size)? {
   (names, digits) = word.cut(':')
   frames = try (try digits).parse_digits(10)
   if not (1 <= frames <= max_word_frames) { return none }
