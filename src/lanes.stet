@@ -2,10 +2,9 @@
 //
 // The functions here are inline, so if a Game is a constant, its circuit is unrolled into a vector
 // instruction or two for each gate.
-import hint
 import masks { Lane64 }
 import ./circuit { Circuit, Test, data_at, max_cells, max_gates }
-import ./machine { Cartridge }
+import ./machine { Cartridge, page_size }
 
 pub const lane_count = 64
 
@@ -42,7 +41,7 @@ type Corner = [[u8; corner_size]; corner_size]
 // first pages, is also laid out in both directions.
 pub type Game {
   pub readonly circuit: Circuit,
-  pub readonly data: List<u8>,
+  pub readonly data: List<u8>,  // padded with zeros to a whole number of rows
   by_page: Box<Corner>,
   by_place: Box<Corner>,
 }
@@ -56,6 +55,7 @@ pub fn Game.of(cartridge: Cartridge) -> Game? {
     by_place: Box.of([[0; corner_size]; corner_size]),
   }
 
+  game.data.grow_to(cartridge.data.size.round_up(lane_count), 0)
   for page in 0..corner_size {
     for place in 0..corner_size {
       byte = data_at(cartridge.data, u8(page), u8(place))
@@ -97,7 +97,7 @@ inline fn Game.read_data(self, pages: Row, places: Row) -> Row {
   place = places[0]
   strays = lanes_where(lane => pages[lane] != page) & lanes_where(lane => places[lane] != place)
   outside = lanes_where(lane => (pages[lane] | places[lane]) >= corner_size)
-  if (strays | outside) != 0 { return read_each(@data, pages, places) }
+  if (strays | outside) != 0 { return @read_scattered(pages, places) }
 
   same_page = @by_page[page % corner_size]
   same_place = @by_place[place % corner_size]
@@ -106,9 +106,26 @@ inline fn Game.read_data(self, pages: Row, places: Row) -> Row {
   row_of(lane => if pages[lane] == page { along[lane] } else { across[lane] })
 }
 
-// If this loop is inlined, the compiler makes no AVX-512 version of the search. `stet build -v`
-// says whether it made one.
-fn read_each(data: [u8], pages: Row, places: Row) -> Row {
-  hint.no_inline()
-  row_of(lane => data_at(data, pages[lane], places[lane]))
+// Reads a row's worth of data at a time, for all the lanes that want a byte of it. With a loop over
+// single lanes here, the compiler would make no AVX-512 version of the search.
+inline fn Game.read_scattered(self, pages: Row, places: Row) -> Row {
+  parts = row_of(lane => places[lane] / lane_count)
+  var bytes: Row = [0; lane_count], unread = Lanes.max_value()
+  while unread != 0 {
+    first = masks.first_set_bit(unread)
+    (page, part) = (pages[first], parts[first])
+    unread &= ~(lanes_where(lane => pages[lane] == page) & lanes_where(lane => parts[lane] == part))
+    start = Int(page) * page_size + Int(part) * lane_count
+    if start >= @data.size { continue }
+
+    source = row_of(lane => @data[start..][..lane_count][lane])
+    found = row_of(lane => source[places[lane] % lane_count])
+    bytes = row_of(lane => if (pages[lane] == page) & (parts[lane] == part) {
+      found[lane]
+    } else {
+      bytes[lane]
+    })
+  }
+
+  bytes
 }

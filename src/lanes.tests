@@ -1,5 +1,5 @@
 import random
-import ./machine { State, page_size }
+import ./machine { State }
 import ./maze { Edition }
 import ./samples { cartridge_of, tangled_game }
 
@@ -38,7 +38,8 @@ test "each lane plays the maze as a console does" (edition: Edition, x: u8, y: u
 
 test "data is read in line with the first lane, away from it, and outside the corner" (seed: u32) {
   var rng = random.new(seed)
-  data = List.filled_by(70 * page_size, _ => u8(rng.below(256)))
+  data =
+    List.filled_by(rng.between(60, 70) * page_size + rng.below(page_size), _ => u8(rng.below(256)))
   game = Game.of(cartridge_of([], data)) else panic("an empty program has a circuit")
   for limit in [corner_size, corner_size + 1, 256] {
     var pages = [u8(rng.below(limit)); lane_count], places = [u8(rng.below(limit)); lane_count]
