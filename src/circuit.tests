@@ -17,9 +17,43 @@ fn expect_same_frames(cartridge: Cartridge, circuit: Circuit, seed: u32) {
   }
 }
 
-test "a circuit works out the same frame as the console" (seed: u32) {
-  game = tangled_game(seed, 255)
-  if translate(game) is some(circuit) { expect_same_frames(game, circuit, seed) }
+test "a circuit works out the same frame as the console" (first_seed: u32) {
+  for offset in 0..20 {
+    seed = first_seed +% u32(offset)
+    game = tangled_game(seed, 255)
+    if translate(game) is some(circuit) { expect_same_frames(game, circuit, seed) }
+  }
+}
+
+// Each step leaves a mark at address 2, and may jump by one of only a few tests. So paths
+// often meet that came from different splits by the same test.
+fn jumpy_game(edit rng: random.Rng) -> Cartridge {
+  var program = List<Instruction>()
+  for step in 0..7 {
+    program.extend([:load(2), :add(2), :add_number(u8(step % 2)), :store(2)])
+    program.extend([:load(u8(rng.below(2))), :add_number(0 -% u8(rng.below(2)))])
+    target = u8(7 * rng.between(step + 1, 7))
+    program.push(
+      [:jump_if_zero(target), :jump_unless_zero(target), Instruction.jump(target)][rng.below(5) / 2]
+    )
+  }
+
+  cartridge_of(program)
+}
+
+test "paths are told apart however their jumps cross" (seed: u32) {
+  var rng = random.new(seed)
+  for _ in 0..20 {
+    game = jumpy_game(edit rng)
+    circuit = translate(game) else panic("this game has no circuit")
+    for choice in 0..9 {
+      var state = machine.power_on()
+      state.memory[..3].copy_from([u8(choice / 3), u8(choice % 3), 1])
+      expected = state.after_frame(game, 0)
+      circuit.run_frame(game.data, edit state, 0)
+      expect state == expected
+    }
+  }
 }
 
 test "most generated games have a circuit" {

@@ -53,3 +53,11 @@ test "data is read in line with the first lane, away from it, and outside the co
       == row_of(lane => data.get(Int(pages[lane]) * page_size + places[lane]) else 0)
   }
 }
+
+test "a read just past the corner doesn't wrap around it" {
+  data = List.filled_by(65 * page_size, at => u8(at % 251))
+  game = Game.of(cartridge_of([], data)) else panic("an empty program has a circuit")
+  (page, place) = each((64, 0), (0, 64))
+  expect game.read_data([u8(page); lane_count], [u8(place); lane_count])
+    == [data[page * page_size + place]; lane_count]
+}

@@ -90,7 +90,7 @@ fn any_phrase(edit rng: random.Rng, stored_bits: u8) -> List<Instruction> {
   address = u8(rng.below(4))
   number = u8(rng.below(if rng.chance(0.5) { 4 } else { 256 }))
   base = u8(8 + rng.below(3) * 60)
-  match rng.below(16) {
+  match rng.below(21) {
     0 => [:read_buttons, :mask(number)]
     1 => [:set(number)]
     2 => [:load(address), :halve]
@@ -106,6 +106,9 @@ fn any_phrase(edit rng: random.Rng, stored_bits: u8) -> List<Instruction> {
       :jump_unless_zero(0),
       :win,
     ]
+    15 => [:read_buttons, :mask(number & 63), :set_index]
+    16 => [:mask(stored_bits), :store_indexed(base)]
+    17 | 18 | 19 => [:load(address % 2), :add_number(0 -% (number % 4)), :jump_if_zero(0)]
     else => if rng.chance(0.5) { [:jump(0)] } else { [:jump_if_zero(0), :end_frame] }
   }
 }
