@@ -1,6 +1,6 @@
 # speedrun
 
-A robot that hunts for shortcuts in a console game, knowing only the console's buttons, its memory and a signal that the game is won. It plays about 1.2 million frames, which takes a fifth of a second, and then prints its best route and draws the path.
+A robot that hunts for shortcuts in a console game, knowing only the console's buttons, its memory and a signal that the game is won. It plays about 1.2 million frames, which takes about half a millisecond, and then prints its best route and draws the path.
 
     stet build -o tmp/speedrun
     tmp/speedrun                                     # search
@@ -55,10 +55,21 @@ The maze cartridge (src/maze.stet) is built by calls to a small assembler. Tiles
 The flaw is that the game only looks for a wall where a step lands, so a 5-pixel step from a wall's very edge goes through it. With that patched, the robot needs 294 frames.
 
 ## The search
-The robot (src/search.stet) restores each save, and holds each of the 64 choices of buttons for 8, 4, 2 and 1 frames. It saves the result only if some address shows a value that was never seen there before. Branches are tried in order of the frame at which they end, so each value is credited to the quickest branch that shows it. A save is dropped once all of its branches have been tried, or when it's the oldest in a full archive. The search ends when no branch is left that could win sooner. Its route needn't be the fastest possible.
+The robot restores each save, and holds each of the 64 choices of buttons for 8, 4, 2 and 1 frames. It saves the result only if some address shows a value that was never seen there before. Branches are tried in order of the frame at which they end, so each value is credited to the quickest branch that shows it. A save is dropped once all of its branches have been tried, or when it's the oldest in a full archive. The search ends when no branch is left that could win sooner. Its route needn't be the fastest possible.
+
+## How it's made fast
+src/search.stet is the search written plainly. The command runs src/fast_search.stet, which finds the same route with the same counts.
+
+- As the program is built, each edition's cartridge is translated into a circuit with no jumps (src/circuit.stet), which is compiled into straight code. The search itself still knows nothing about the game, and runs afresh each time.
+- A save's 64 choices of buttons are played at once, in the lanes of a vector (src/lanes.stet). Each hold goes on from where the shorter one stopped, and the frames that are reported count each branch in full.
+- A save holds only the bytes that a later frame can depend on, which are four in the maze (src/fans.stet). Only what a branch wrote is looked up for new values, for all lanes together (src/sieve.stet).
+
+A cartridge has a circuit if its code has no loops, its indexed stores stay clear of the addresses that it names, and it's within the sizes in src/circuit.stet. If an edit to the maze breaks that, the build fails.
+
+The sweep of 34 searches and their 34 replays takes 24 ms with AVX-512, of which starting the 68 processes is 9. With only AVX2 it takes about 60 ms, and the plain search takes over 7 s. The compiler decides whether to make the AVX-512 version, so after changing the search, see that `stet build -v` still lists it.
 
 ## What's proved
-For any cartridge:
+These are proved of the plain search and the plain replay, for any cartridge. The command runs the fast ones, and it's only tested that they agree with the plain ones.
 - A route that the search returns wins in its last frame, and not before, when it's played from power-on. The replay then reports a win in exactly that many frames.
 - Every state in the archive is exactly what its route gives from power-on, and a frame's result depends only on the state, the cartridge and the buttons. So restoring a state and repeating the same inputs gives identical memory.
 - A branch alters no save that stays in the archive, including its parent.
@@ -67,7 +78,8 @@ For any cartridge:
 - A branch never replaces the best route with a slower one.
 
 ## What's only tested
-- That the search ends, keeps every new branch and reports the fastest win that it met. It's compared with a plain version that has no save states, on generated games.
-- That it finishes the maze and finds the slip. The built program's printed routes are replayed.
+- That the fast search and replay give the plain ones' answers, which are the two `tested` claims in src/editions.stet. They're compared on the maze, and the search and the circuits also on generated games. test/sweep.sh checks all that the built program prints at 23 archive sizes against checksums from the plain search.
+- That the plain search ends, keeps every new branch and reports the fastest win that it met. It's compared with a version that has no save states, on generated games.
+- That the robot finishes the maze and finds the slip. The built program's printed routes are replayed.
 - What each instruction does, and that the cartridge follows the rules above.
 - Writing and reading a route as words, and the drawing.

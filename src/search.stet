@@ -4,6 +4,8 @@
 // then shows something new. Only the first branch to show a value gets credit for it, so branches
 // are tried in order of the frame at which they end. That way the quickest one is first, and a
 // shortcut isn't thrown away because the long way round was found earlier.
+//
+// This is the plain version, which has the proofs. The command runs src/fast_search.stet.
 import ./archive { Archive, Capacity, Save }
 import ./machine { Buttons, Cartridge }
 import ./novelty { Seen }
