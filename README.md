@@ -66,7 +66,7 @@ src/search.stet is the search written plainly. The command runs src/fast_search.
 
 A cartridge has a circuit if its code has no loops, its indexed stores stay clear of the addresses that it names, and it's within the sizes in src/circuit.stet. If an edit to the maze breaks that, the build fails.
 
-The sweep of 34 searches and their 34 replays takes 24 ms with AVX-512, of which starting the 68 processes is 9. With only AVX2 it takes about 60 ms, and the plain search takes over 7 s. The compiler decides whether to make the AVX-512 version, so after changing the search, see that `stet build -v` still lists it.
+The sweep of 34 searches and their 34 replays takes 24 ms with AVX-512, of which starting the 68 processes is 9. With only AVX2 it takes about 60 ms, and the plain search takes 6 to 7 s. The compiler decides whether to make the AVX-512 version, so after changing the search, see that `stet build -v` still lists it.
 
 ## What's proved
 These are proved of the plain search and the plain replay, for any cartridge. The command runs the fast ones, and it's only tested that they agree with the plain ones.
