@@ -2,7 +2,10 @@
 //
 // Both ways of each jump are computed, and a gate then chooses between them. So every choice of
 // buttons takes the same steps, and a vector can play them all at once.
-import ./machine { Address, Buttons, Cartridge, Instruction, State, code_size, page_size }
+import ./machine {
+  Address, Buttons, Cartridge, Instruction, State, code_size, memory_size, page_size,
+}
+import ./wiring { Frame }
 
 // The limits of a circuit. A cartridge that needs more isn't translated.
 pub const max_gates = 128
@@ -29,6 +32,19 @@ pub type Gate =
 
 pub type Shift = Int where 1 <= it <= 7
 
+// The gate reads nothing but the first so many wires and inputs.
+pub fn Gate.reads_only(self, wires: Int, inputs: Int) -> Bool {
+  match self {
+    :number(_) | :buttons => true
+    :input(input) => input < inputs
+    :masked(a, _) | :shifted(a, _) => a < wires
+    :sum(a, b) | :difference(a, b) | :data(a, b) => a < wires and b < wires
+    :choice(test, a, b) => test.reads_only(wires) and a < wires and b < wires
+  }
+}
+
+fn Test.reads_only(self, wires: Int) -> Bool { @left < wires and @right < wires }
+
 // An address that an instruction names, and its value when the frame ends.
 pub data Cell { address: Address, value: Wire }
 
@@ -45,15 +61,43 @@ pub type Circuit {
   pub readonly is_unwon: Test,
 }
 
+// It's within the limits, and each wire is worked out before it's read.
+pub fn Circuit.is_well_formed(self) -> Bool {
+  wires = @gates.size
+  wires <= max_gates
+    and max(@inputs.size, @outputs.size) <= max_cells
+    and @stores.size <= max_stores
+    and (every at, gate in @gates { gate.reads_only(at, @inputs.size) })
+    and @inputs.all(cell => cell.value < wires)
+    and @outputs.all(cell => cell.value < wires)
+    and @stores.all(
+      store => store.is_skipped.reads_only(wires) and max(store.address, store.value) < wires
+    )
+    and @is_unwon.reads_only(wires)
+}
+
+pub spec fn Circuit.has_output(self, address: Int) -> Bool {
+  any cell in @outputs { cell.address == address }
+}
+
 // Only the first byte of each row is used. The compiler won't unroll a long loop over plain bytes.
 type WireRows = [[u8; 16]; max_gates]
 
 // Does what `State.run_frame` does with the cartridge that this circuit and data came from. In a
 // `simd fn`, a constant circuit's gates are unrolled into straight code.
 pub inline fn Circuit.run_frame(self, data: [u8], edit state: State, buttons: Buttons) {
+  spec frame = Frame { circuit: self, data, memory: old state.memory, buttons }
+  proved require @is_well_formed(), frame.spares_cells()
+  claim if old state.has_won { state == old state }
+  claim every after: State {
+    if not old state.has_won and frame.gives(after) { state == after }
+  }
+
   if state.has_won { return }
   var wires: WireRows = [[0; 16]; max_gates]
   for at in 0..@gates.size {
+    invariant every wire in 0..at { wires[wire][0] == frame.on(wire) }
+
     wires[at][0] = match @gates[at] {
       :number(number) => number
       :buttons => buttons
@@ -68,10 +112,32 @@ pub inline fn Circuit.run_frame(self, data: [u8], edit state: State, buttons: Bu
   }
 
   for at in 0..@outputs.size {
+    invariant every address in 0..memory_size {
+      @has_output(address) or state.memory[address] == frame.memory[address]
+    }
+
+    invariant every after: State {
+      if frame.gives(after) {
+        every done in 0..at {
+          state.memory[@outputs[done].address] == after.memory[@outputs[done].address]
+        }
+      }
+    }
+
     state.memory[@outputs[at].address] = wires[@outputs[at].value][0]
   }
 
   for at in 0..@stores.size {
+    invariant every address in 0..memory_size {
+      @has_output(address) or state.memory[address] == frame.stored(at, address)
+    }
+
+    invariant every after: State {
+      if frame.gives(after) {
+        every cell in @outputs { state.memory[cell.address] == after.memory[cell.address] }
+      }
+    }
+
     store = @stores[at]
     if not store.is_skipped.holds_on(wires) {
       state.memory[wires[store.address][0]] = wires[store.value][0]
