@@ -1,6 +1,6 @@
 // What a circuit means, for claims to use. Nothing here is compiled.
 import ./circuit { Circuit, Test }
-import ./machine { Buttons, Memory, State, memory_size, page_size }
+import ./machine { Buttons, Memory, State, data_byte, memory_size }
 
 // A circuit, and all that it's given for one frame.
 pub spec data Frame { circuit: Circuit, data: [u8], memory: Memory, buttons: Buttons }
@@ -22,10 +22,6 @@ pub spec fn Frame.on(self, wire: Int) -> u8 {
     :data(page, place) => data_byte(@data, @on(page), @on(place))
     :choice(test, a, b) => if @on(test.left) == @on(test.right) { @on(a) } else { @on(b) }
   }
-}
-
-pub spec fn data_byte(data: [u8], page: u8, place: u8) -> u8 {
-  data.get(Int(page) * page_size + place) else 0
 }
 
 pub spec fn Frame.holds(self, test: Test) -> Bool { @on(test.left) == @on(test.right) }
