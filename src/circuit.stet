@@ -2,10 +2,13 @@
 //
 // Both ways of each jump are computed, and a gate then chooses between them. So every choice of
 // buttons takes the same steps, and a vector can play them all at once.
+part proofs/circuit
+
 import ./machine {
-  Address, Buttons, Cartridge, Instruction, State, code_size, memory_size, page_size,
+  Address, Buttons, Cartridge, Instruction, Memory, Processor, State, end_of_frame, swept,
+  code_size, memory_size, page_size,
 }
-import ./wiring { Frame }
+import ./wiring { Frame, plays, same_data }
 
 // The limits of a circuit. A cartridge that needs more isn't translated.
 pub const max_gates = 128
@@ -157,8 +160,20 @@ pub fn data_at(data: [u8], page: u8, place: u8) -> u8 {
 // Returns none if the code may loop, if an indexed store may hit an address that another
 // instruction names, or if the circuit would be too large.
 pub fn translate(cartridge: Cartridge) -> Circuit? {
+  claim if result is some(circuit) { circuit.is_well_formed() and plays(circuit, cartridge) }
+
   var translator = Translator {}
   for at, instruction in cartridge.code {
+    invariant every jump in translator.jumps {
+      at <= jump.target < code_size or jump.target == end_of_frame
+    }
+
+    invariant every frame: Frame {
+      if translator.leads_to(frame) and same_data(frame.data, cartridge.data) {
+        translator.tracks(frame, at, swept(cartridge, frame.memory, frame.buttons, at))
+      }
+    }
+
     translator.join_jumps_to(at)
     if translator.path.take() is some(path) {
       translator.path = translator.follow(path, instruction)
@@ -177,8 +192,6 @@ pub fn translate(cartridge: Cartridge) -> Circuit? {
 const zero: Wire = 0
 const one: Wire = 1
 
-const end_of_frame = code_size
-
 // The console at one place in the code. Its wires only mean anything where `is_reached` isn't 0.
 type CodePath {
   is_reached: Wire = one,
@@ -193,20 +206,44 @@ type Jump { target: Int, path: CodePath }
 type Translator {
   gates: List<Gate> = [:number(0), :number(1)],
   inputs: List<Address> = [],
+  outputs: List<Address> = [],
   stores: List<Store> = [],
   path: CodePath? = CodePath {},  // the one that comes from the instruction before
   jumps: List<Jump> = [],         // those whose targets are still to come
 }
+  claim @gates.size >= 2 and @gates[zero] is :number(0) and @gates[one] is :number(1)
 
 // Returns the path that goes on to the next instruction, if any does.
 fn Translator.follow(edit self, take path: CodePath, instruction: Instruction) -> CodePath? {
+  claim every jump in @jumps {
+    jump.target < code_size or jump.target == end_of_frame or (old @jumps).has(jump)
+  }
+
+  claim every frame: Frame {
+    if @leads_to(frame) { (old self).leads_to(frame) }
+  }
+
+  claim every frame: Frame, at: Int, console: Processor {
+    if @leads_to(frame)
+        and (every jump in old @jumps { jump.target != at })
+        and tracks(old path, at, old @jumps, old @stores.size, frame, console) {
+      after = if console.next == at {
+        console.after(instruction, frame.data, frame.buttons)
+      } else {
+        console
+      }
+
+      tracks(result, at + 1, @jumps, @stores.size, frame, after)
+    }
+  }
+
   match instruction {
     :end_frame => return @jump(path, end_of_frame)
     :win => return @jump(CodePath { ..path, has_won: one }, end_of_frame)
     :read_buttons => path.a = @wire(:buttons)
     :set(number) => path.a = @wire(:number(number))
     :load(address) => path.a = @load(path, address)
-    :store(address) => path.stored[address] = path.a
+    :store(address) => @store(edit path.stored, address, path.a)
     :store_indexed(base) => {
       address = @plus(path.x, base)
       @stores.push(Store { is_skipped: @is_zero(path.is_reached), address, value: path.a })
@@ -241,6 +278,16 @@ fn Translator.jump(edit self, take path: CodePath, target: Int) -> CodePath? {
 
 // Returns the path on which A is 0, and the one on which it isn't.
 fn Translator.split(edit self, path: CodePath) -> (CodePath, CodePath) {
+  claim identical(result.0, CodePath { ..path, is_reached: result.0.is_reached })
+  claim identical(result.1, CodePath { ..path, is_reached: result.1.is_reached })
+  claim every frame: Frame {
+    if @leads_to(frame) {
+      (old self).leads_to(frame)
+        and result.0.is_taken(frame) == (path.is_taken(frame) and frame.on(path.a) == 0)
+        and result.1.is_taken(frame) == (path.is_taken(frame) and frame.on(path.a) != 0)
+    }
+  }
+
   test = @is_zero(path.a)
   if_zero = CodePath { ..path, is_reached: @choose(test, path.is_reached, zero) }
   otherwise = CodePath { ..path, is_reached: @choose(test, zero, path.is_reached) }
@@ -249,7 +296,31 @@ fn Translator.split(edit self, path: CodePath) -> (CodePath, CodePath) {
 
 // The latest jump is joined first, so that nested tests are undone from the inside.
 fn Translator.join_jumps_to(edit self, at: Int) {
+  claim every jump in @jumps {
+    jump.target != at and any earlier in old @jumps { earlier.target == jump.target }
+  }
+
+  claim every frame: Frame {
+    if @leads_to(frame) { (old self).leads_to(frame) }
+  }
+
+  claim every frame: Frame, console: Processor {
+    if @leads_to(frame) and (old self).tracks(frame, at, console) { @tracks(frame, at, console) }
+  }
+
   while @jumps.find_last_where(jump => jump.target == at) is some(latest) {
+    invariant every jump in @jumps {
+      any earlier in old @jumps { earlier.target == jump.target }
+    }
+
+    invariant every frame: Frame {
+      if @leads_to(frame) { (old self).leads_to(frame) }
+    }
+
+    invariant every frame: Frame, console: Processor {
+      if @leads_to(frame) and (old self).tracks(frame, at, console) { @tracks(frame, at, console) }
+    }
+
     jumped = @jumps.remove(latest).path
     @path = if @path.take() is some(path) { @join(path, jumped) } else { jumped }
   }
@@ -257,6 +328,12 @@ fn Translator.join_jumps_to(edit self, at: Int) {
 
 // Two paths that came from one split are told apart by its test, which takes fewer gates.
 fn Translator.join(edit self, first: CodePath, second: CodePath) -> CodePath {
+  claim every frame: Frame {
+    if @leads_to(frame) {
+      (old self).leads_to(frame) and joins(frame, first, second, result)
+    }
+  }
+
   if @split_by(first, second) is some(test) { return @blend(test, first, second) }
   if @split_by(second, first) is some(test) { return @blend(test, second, first) }
   @blend(@is_zero(second.is_reached), first, second)
@@ -264,6 +341,12 @@ fn Translator.join(edit self, first: CodePath, second: CodePath) -> CodePath {
 
 // Returns a test that holds wherever the first path is reached, and nowhere that the second is.
 fn Translator.split_by(self, first: CodePath, second: CodePath) -> Test? {
+  claim every frame: Frame {
+    if @leads_to(frame) and result is some(test) {
+      if frame.holds(test) { not second.is_taken(frame) } else { not first.is_taken(frame) }
+    }
+  }
+
   :choice(test, _, first_if_not) = @gates[first.is_reached] else return none
   :choice(other_test, second_if_so, _) = @gates[second.is_reached] else return none
   if test == other_test and first_if_not == zero and second_if_so == zero { test } else { none }
@@ -271,9 +354,28 @@ fn Translator.split_by(self, first: CodePath, second: CodePath) -> Test? {
 
 // Makes one path that's the first where the test holds, and the second elsewhere.
 fn Translator.blend(edit self, test: Test, first: CodePath, second: CodePath) -> CodePath {
+  claim every frame: Frame {
+    if @leads_to(frame) {
+      (old self).leads_to(frame)
+        and (if frame.holds(test) { first } else { second }).goes_on_as(frame, result)
+    }
+  }
+
   var stored = Map<Address, Wire>()
-  for address in first.stored.keys() + second.stored.keys() {
-    stored[address] = @choose(test, @load(first, address), @load(second, address))
+  addresses = first.stored.keys() + second.stored.keys()
+  for _at, address in addresses {
+    invariant every done in 0.._at { stored.has(addresses[done]) }
+    invariant every frame: Frame {
+      if @leads_to(frame) {
+        (old self).leads_to(frame) and every done: Address {
+          if stored.has(done) {
+            (if frame.holds(test) { first } else { second }).is_copied(frame, stored, done)
+          }
+        }
+      }
+    }
+
+    @store(edit stored, address, @choose(test, @load(first, address), @load(second, address)))
   }
 
   CodePath {
@@ -287,6 +389,13 @@ fn Translator.blend(edit self, test: Test, first: CodePath, second: CodePath) ->
 
 // Makes a `choice` gate, which skips any choice by the same test just before it.
 fn Translator.choose(edit self, test: Test, if_so: Wire, if_not: Wire) -> Wire {
+  claim every frame: Frame {
+    if @leads_to(frame) {
+      (old self).leads_to(frame)
+        and frame.on(result) == frame.on(if frame.holds(test) { if_so } else { if_not })
+    }
+  }
+
   first = if @gates[if_so] is :choice(inner, wire, _) and inner == test { wire } else { if_so }
   second = if @gates[if_not] is :choice(inner, _, wire) and inner == test { wire } else { if_not }
   if first == second { first } else { @wire(:choice(test, first, second)) }
@@ -294,6 +403,12 @@ fn Translator.choose(edit self, test: Test, if_so: Wire, if_not: Wire) -> Wire {
 
 // The console compares by subtracting, which a test has no need to wait for.
 fn Translator.is_zero(edit self, wire: Wire) -> Test {
+  claim every frame: Frame {
+    if @leads_to(frame) {
+      (old self).leads_to(frame) and frame.holds(result) == (frame.on(wire) == 0)
+    }
+  }
+
   match @gates[wire] {
     :difference(left, right) => Test { left, right }
     :sum(left, right) if @gates[right] is :number(number) => Test {
@@ -306,6 +421,12 @@ fn Translator.is_zero(edit self, wire: Wire) -> Test {
 }
 
 fn Translator.halved(edit self, wire: Wire) -> Wire {
+  claim every frame: Frame {
+    if @leads_to(frame) {
+      (old self).leads_to(frame) and frame.on(result) == frame.on(wire) >> 1
+    }
+  }
+
   match @gates[wire] {
     :shifted(whole, shift) if Shift.of(shift + 1) is some(further) =>
       @wire(:shifted(whole, further))
@@ -314,16 +435,56 @@ fn Translator.halved(edit self, wire: Wire) -> Wire {
 }
 
 fn Translator.load(edit self, path: CodePath, address: Address) -> Wire {
+  claim if (old @inputs).has(address) { @inputs == old @inputs }
+  claim every frame: Frame {
+    if @leads_to(frame) {
+      (old self).leads_to(frame)
+        and frame.on(result) == path.loaded(frame, address)
+        and (path.stored.has(address) or frame.spares(address))
+    }
+  }
+
   if path.stored.get(address) is some(value) { return value }
   @wire(:input(place_of(edit @inputs, address)))
 }
 
+fn Translator.store(edit self, edit stored: Map<Address, Wire>, address: Address, value: Wire) {
+  claim every other: Address {
+    stored.get(other) == if other == address { some(value) } else { (old stored).get(other) }
+  }
+
+  claim every frame: Frame {
+    if @leads_to(frame) {
+      (old self).leads_to(frame) and frame.circuit.has_output(address)
+    }
+  }
+
+  _ = place_of(edit @outputs, address)
+  stored[address] = value
+}
+
 fn Translator.plus(edit self, wire: Wire, number: u8) -> Wire {
+  claim every frame: Frame {
+    if @leads_to(frame) {
+      (old self).leads_to(frame) and frame.on(result) == frame.on(wire) +% number
+    }
+  }
+
   @wire(:sum(wire, @wire(:number(number))))
 }
 
 // Equal gates share a wire.
-fn Translator.wire(edit self, gate: Gate) -> Wire { place_of(edit @gates, gate) }
+fn Translator.wire(edit self, gate: Gate) -> Wire {
+  claim every frame: Frame {
+    if @leads_to(frame) {
+      (old self).leads_to(frame)
+        and frame.circuit.gates.get(result) == gate
+        and gate.reads_only(result, frame.circuit.inputs.size)
+    }
+  }
+
+  place_of(edit @gates, gate)
+}
 
 // Adds the item if the list doesn't have it.
 fn place_of<T: Equal>(edit items: List<T>, take item: T) -> Size {
@@ -335,20 +496,63 @@ fn place_of<T: Equal>(edit items: List<T>, take item: T) -> Size {
 }
 
 fn Translator.finish(edit self) -> Circuit? {
-  end = @path else panic("code with no loops always ends its frame")
-  var inputs = List<Cell>()
-  for address in copy @inputs { inputs.push(Cell { address, value: @load(end, address) }) }
-  outputs = end.stored.map((address, value) => Cell { address, value })
-  is_unwon = @is_zero(end.has_won)
-  cell_count = max(inputs.size, outputs.size)
-  if @gates.size > max_gates or cell_count > max_cells or @stores.size > max_stores { return none }
-
-  spans = spans_of(@gates)
-  for cell in inputs + outputs {
-    if @stores.any(store => spans[store.address].has(cell.address)) { return none }
+  claim if result is some(circuit) { circuit.is_well_formed() }
+  claim every frame: Frame {
+    if result is some(circuit) and identical(frame.circuit, circuit) {
+      frame.spares_cells() and (old self).leads_to(frame)
+    }
   }
 
-  Circuit { gates: @gates, inputs, outputs, stores: @stores, is_unwon }
+  claim every frame: Frame, console: Processor {
+    if result is some(circuit)
+        and identical(frame.circuit, circuit)
+        and old @path is some(end)
+        and end.shows(frame, old @stores.size, console) {
+      frame.gives(console.state)
+    }
+  }
+
+  end = @path else panic("code with no loops always ends its frame")
+  outputs = @cells(end, @outputs)
+  inputs = @cells(end, @inputs)
+  is_unwon = @is_zero(end.has_won)
+  circuit = Circuit { gates: @gates, inputs, outputs, stores: @stores, is_unwon }
+  if circuit.is_well_formed() and circuit.spares_cells() { circuit } else { none }
+}
+
+// Pairs each address with what the path leaves there.
+fn Translator.cells(edit self, path: CodePath, addresses: [Address]) -> List<Cell> {
+  claim result.size == addresses.size and lead_cells(addresses, result)
+  claim if addresses == old @inputs { @inputs == old @inputs }
+  claim every frame: Frame {
+    if @leads_to(frame) { (old self).leads_to(frame) and path.leaves(frame, result) }
+  }
+
+  var cells = List<Cell>()
+  for _at, address in addresses {
+    invariant cells.size == _at and lead_cells(addresses[.._at], cells)
+    invariant if addresses == old @inputs { @inputs == old @inputs }
+    invariant every frame: Frame {
+      if @leads_to(frame) { (old self).leads_to(frame) and path.leaves(frame, cells) }
+    }
+
+    cells.push(Cell { address, value: @load(path, address) })
+  }
+
+  cells
+}
+
+// Returns true only if no indexed store can hit an input or an output.
+fn Circuit.spares_cells(self) -> Bool {
+  proved require @is_well_formed()
+  claim every frame: Frame {
+    if result and identical(frame.circuit, self) { frame.spares_cells() }
+  }
+
+  spans = spans_of(@gates)
+  @stores.all(
+    store => spans[store.address].spares(@inputs) and spans[store.address].spares(@outputs)
+  )
 }
 
 // A wire's byte is always from `low` to `high`.
@@ -356,9 +560,23 @@ type Span { low: u8 = 0, high: u8 = 255 }
 
 fn Span.has(self, byte: u8) -> Bool { @low <= byte <= @high }
 
+fn Span.spares(self, cells: [Cell]) -> Bool { cells.all(cell => not @has(cell.address)) }
+
 fn spans_of(gates: [Gate]) -> List<Span> {
+  claim result.size == gates.size
+  claim every frame: Frame {
+    if frame.circuit.gates == gates and frame.circuit.is_well_formed() { are_within(frame, result) }
+  }
+
   var spans = List<Span>()
-  for gate in gates {
+  for _at, gate in gates {
+    invariant spans.size == _at
+    invariant every frame: Frame {
+      if frame.circuit.gates == gates and frame.circuit.is_well_formed() {
+        are_within(frame, spans)
+      }
+    }
+
     spans.push(match gate {
       :number(number) => Span { low: number, high: number }
       :sum(a, b) if spans[a].high.checked_add(spans[b].high) is some(high) => Span {

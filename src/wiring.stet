@@ -1,6 +1,6 @@
 // What a circuit means, for claims to use. Nothing here is compiled.
 import ./circuit { Circuit, Test }
-import ./machine { Buttons, Memory, State, data_byte, memory_size }
+import ./machine { Buttons, Cartridge, Memory, State, data_byte, memory_size }
 
 // A circuit, and all that it's given for one frame.
 pub spec data Frame { circuit: Circuit, data: [u8], memory: Memory, buttons: Buttons }
@@ -30,6 +30,7 @@ pub spec fn Frame.holds(self, test: Test) -> Bool { @on(test.left) == @on(test.r
 pub spec fn Frame.stored(self, count: Int, address: Int) -> u8 {
   require 0 <= address < memory_size
   decreases count
+  claim if @spares(address) { result == @memory[address] }
 
   if count <= 0 { return @memory[address] }
   if @circuit.stores.get(count - 1) is some(store)
@@ -60,4 +61,22 @@ pub spec fn Frame.gives(self, after: State) -> Bool {
       @circuit.has_output(address)
         or after.memory[address] == @stored(@circuit.stores.size, address)
     }
+}
+
+pub spec fn same_data(first: [u8], second: [u8]) -> Bool {
+  every page: u8, place: u8 {
+    data_byte(first, page, place) == data_byte(second, page, place)
+  }
+}
+
+// For any memory and any buttons, the circuit gives just the state that the console does.
+pub spec fn plays(circuit: Circuit, cartridge: Cartridge) -> Bool {
+  opaque
+
+  every frame: Frame {
+    if identical(frame.circuit, circuit) and same_data(frame.data, cartridge.data) {
+      before = State { memory: frame.memory, has_won: false }
+      frame.spares_cells() and frame.gives(before.after_frame(cartridge, frame.buttons))
+    }
+  }
 }
