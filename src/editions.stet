@@ -6,13 +6,15 @@ import ./fast_search
 import ./lanes { Game }
 import ./machine
 import ./maze { Edition }
-import ./route { Ending, Route }
+import ./route { Ending, Route, played }
 import ./search { Findings }
 
 const original: Game = game_of(:original)
 const patched: Game = game_of(:patched)
 
 fn game_of(edition: Edition) -> Game {
+  claim identical(result.cartridge, maze.cartridge(edition))
+
   Game.of(maze.cartridge(edition)) else panic("the maze's code has to have a circuit")
 }
 
@@ -37,23 +39,32 @@ pub data Replay { ending: Ending, trail: Trail }
 
 // Plays a route from power-on. If the game is won, it stops at that frame.
 pub simd fn replay(edition: Edition, inputs: Route) -> Replay {
-  tested claim same as plain_replay
+  claim result.ending.is_of(maze.cartridge(edition), inputs)
+  claim result == plain_replay(edition, inputs)
 
   match edition {
-    :original => replay_on(original, inputs)
-    :patched => replay_on(patched, inputs)
+    :original => replay_on(edition, inputs, original)
+    :patched => replay_on(edition, inputs, patched)
   }
 }
 
-inline fn replay_on(game: Game, inputs: Route) -> Replay {
-  var state = machine.power_on(), trail = Trail.new(), frames = 0
-  while frames < inputs.size and not state.has_won {
-    game.circuit.run_frame(game.data, edit state, inputs[frames])
+inline fn replay_on(_edition: Edition, inputs: Route, game: Game) -> Replay {
+  proved require identical(game.cartridge, maze.cartridge(_edition))
+  claim result.ending.is_of(game.cartridge, inputs)
+  claim same as plain_replay
+
+  var state = machine.power_on(), trail = Trail.new()
+  for frame, buttons in inputs {
+    invariant state == played(game.cartridge, inputs[..frame]) and not state.has_won
+
+    game.run_console(edit state, buttons)
     trail.follow(state)
-    frames += 1
+    if state.has_won {
+      return Replay { ending: Ending { state, frames: frame + 1 }, trail }
+    }
   }
 
-  Replay { ending: Ending { state, frames }, trail }
+  Replay { ending: Ending { state, frames: inputs.size }, trail }
 }
 
 fn plain_replay(edition: Edition, inputs: Route) -> Replay {

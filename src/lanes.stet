@@ -4,7 +4,8 @@
 // instruction or two for each gate.
 import masks { Lane64 }
 import ./circuit { Circuit, Test, data_at, max_cells, max_gates }
-import ./machine { Cartridge, page_size }
+import ./machine { Buttons, Cartridge, State, data_byte, page_size }
+import ./wiring { Frame, plays, same_data }
 
 pub const lane_count = 64
 
@@ -44,27 +45,61 @@ pub type Game {
   pub readonly data: List<u8>,  // padded with zeros to a whole number of rows
   by_page: Box<Corner>,
   by_place: Box<Corner>,
+  pub readonly cartridge: ProofOnly<Cartridge>,
 }
-
-// Returns none if the cartridge has no circuit.
-pub fn Game.of(cartridge: Cartridge) -> Game? {
-  var game = Game {
-    circuit: try circuit.translate(cartridge),
-    data: cartridge.data,
-    by_page: Box.of([[0; corner_size]; corner_size]),
-    by_place: Box.of([[0; corner_size]; corner_size]),
-  }
-
-  game.data.grow_to(cartridge.data.size.round_up(lane_count), 0)
-  for page in 0..corner_size {
-    for place in 0..corner_size {
-      byte = data_at(cartridge.data, u8(page), u8(place))
-      game.by_page[page][place] = byte
-      game.by_place[place][page] = byte
+  claim @circuit.is_well_formed() and plays(@circuit, @cartridge)
+  claim same_data(@data, @cartridge.data) and @data.size % lane_count == 0
+  claim every page in 0..corner_size {
+    every place in 0..corner_size {
+      @by_page[page][place] == data_byte(@data, u8(page), u8(place))
+        and @by_place[place][page] == data_byte(@data, u8(page), u8(place))
     }
   }
 
-  game
+// Returns none if the cartridge has no circuit.
+pub fn Game.of(cartridge: Cartridge) -> Game? {
+  claim if result is some(game) { identical(game.cartridge, cartridge) }
+
+  var data = cartridge.data
+  data.grow_to(data.size.round_up(lane_count), 0)
+  Game {
+    circuit: try circuit.translate(cartridge),
+    by_page: corner_of((page, place) => data_at(cartridge.data, page, place)),
+    by_place: corner_of((place, page) => data_at(cartridge.data, page, place)),
+    data,
+    cartridge: proof_only(cartridge),
+  }
+}
+
+inline fn corner_of(byte: fn(u8, u8) -> u8) -> Box<Corner> {
+  claim every row in 0..corner_size {
+    every column in 0..corner_size { result[row][column] == byte(u8(row), u8(column)) }
+  }
+
+  var corner: Corner = [[0; corner_size]; corner_size]
+  for row in 0..corner_size { corner[row] = row_of(column => byte(u8(row), u8(column))) }
+  Box.of(corner)
+}
+
+// The circuit, and what it's given when a console in this state plays a frame.
+pub spec fn Game.frame(self, state: State, buttons: Buttons) -> Frame {
+  Frame { circuit: @circuit, data: @data, memory: state.memory, buttons }
+}
+
+pub proof fn frame_is_right(game: Game, state: State, buttons: Buttons) {
+  spec frame = game.frame(state, buttons)
+  claim frame.spares_cells()
+  claim if not state.has_won { frame.gives(state.after_frame(game.cartridge, buttons)) }
+
+  unfold plays(game.circuit, game.cartridge)
+}
+
+// Plays a frame on a single console.
+pub inline fn Game.run_console(self, edit state: State, buttons: Buttons) {
+  claim state == (old state).after_frame(@cartridge, buttons)
+
+  proof frame_is_right(self, state, buttons)
+  @circuit.run_frame(@data, edit state, buttons)
 }
 
 // Plays a frame, leaves `inputs` ready for the next one, and returns what's on each wire. A lane

@@ -56,6 +56,24 @@ fn parse_buttons(names: Str) -> Buttons? {
 
 pub data Ending { state: State, frames: Size }
 
+// It's where the route first wins on the console, or else where the route ends.
+pub spec fn Ending.is_of(self, cartridge: Cartridge, route: [Buttons]) -> Bool {
+  @frames <= route.size
+    and @state == played(cartridge, route[..@frames])
+    and if @state.has_won {
+      wins_exactly(cartridge, route[..@frames])
+    } else {
+      @frames == route.size
+    }
+}
+
+pub proof fn a_win_is_reported(ending: Ending, cartridge: Cartridge, route: [Buttons]) {
+  require ending.is_of(cartridge, route), wins_exactly(cartridge, route)
+  claim ending.state.has_won and ending.frames == route.size
+
+  if ending.frames < route.size { stays_won(cartridge, route, ending.frames, route.size - 1) }
+}
+
 // Plays a route from power-on, and passes `watch` the state after each frame. If the game is won,
 // it stops at that frame.
 pub fn replay(cartridge: Cartridge, route: [Buttons], watch: fn(State)) -> Ending {
