@@ -3,8 +3,8 @@
 // The functions here are inline, so if a Game is a constant, its circuit is unrolled into a vector
 // instruction or two for each gate.
 import masks { Lane64 }
-import ./circuit { Circuit, Test, data_at, max_cells, max_gates }
-import ./machine { Buttons, Cartridge, State, data_byte, page_size }
+import ./circuit { Cell, Circuit, Test, data_at, max_cells, max_gates }
+import ./machine { Buttons, Cartridge, Memory, State, data_byte, page_size }
 import ./wiring { Frame, plays, same_data }
 
 pub const lane_count = 64
@@ -22,12 +22,18 @@ pub type Cells = [Row; max_cells]
 pub type Wires = [Row; max_gates]
 
 pub inline fn row_of(byte: fn(Lane) -> u8) -> Row {
+  claim every lane in 0..lane_count { result[lane] == byte(lane) }
+
   var row: Row = [0; lane_count]
   for lane in 0..lane_count { row[lane] = byte(lane) }
   row
 }
 
-pub inline fn lanes_where(test: fn(Lane) -> Bool) -> Lanes { masks.bitmask_x64(test) }
+pub inline fn lanes_where(test: fn(Lane) -> Bool) -> Lanes {
+  claim every lane in 0..lane_count { has_bit(result, lane) == test(lane) }
+
+  masks.bitmask_x64(test)
+}
 
 pub inline fn holds(test: Test, wires: Wires, lane: Lane) -> Bool {
   wires[test.left][lane] == wires[test.right][lane]
@@ -102,11 +108,40 @@ pub inline fn Game.run_console(self, edit state: State, buttons: Buttons) {
   @circuit.run_frame(@data, edit state, buttons)
 }
 
+// The lane has this memory's byte in each of the cells.
+pub spec fn has_cells(rows: Cells, lane: Lane, cells: [Cell], memory: Memory) -> Bool {
+  cells.size <= max_cells and every at, cell in cells { rows[at][lane] == memory[cell.address] }
+}
+
+// The lane's first `count` wires are the frame's.
+pub spec fn has_wires(wires: Wires, lane: Lane, count: Int, frame: Frame) -> Bool {
+  count <= max_gates and every wire in 0..count { wires[wire][lane] == frame.on(wire) }
+}
+
+// The lane is given what the frame is. The rest of the frame's memory can be anything.
+pub spec fn Game.feeds(self, inputs: Cells, buttons: Row, lane: Lane, frame: Frame) -> Bool {
+  identical(frame.circuit, @circuit)
+    and frame.data == @data
+    and frame.buttons == buttons[lane]
+    and has_cells(inputs, lane, @circuit.inputs, frame.memory)
+}
+
 // Plays a frame, leaves `inputs` ready for the next one, and returns what's on each wire. A lane
 // that has won isn't stopped, so it's for the caller to ignore.
 pub inline fn Game.run_frame(self, edit inputs: Cells, buttons: Row) -> Wires {
+  claim every at, cell in @circuit.inputs { inputs[at] == result[cell.value] }
+  claim every lane: Lane, frame: Frame {
+    if @feeds(old inputs, buttons, lane, frame) {
+      has_wires(result, lane, @circuit.gates.size, frame)
+    }
+  }
+
   var wires: Wires = [[0; lane_count]; max_gates]
   for at in 0..@circuit.gates.size {
+    invariant every lane: Lane, frame: Frame {
+      if @feeds(inputs, buttons, lane, frame) { has_wires(wires, lane, at, frame) }
+    }
+
     wires[at] = match @circuit.gates[at] {
       :number(number) => [number; lane_count]
       :buttons => buttons
@@ -128,6 +163,8 @@ pub inline fn Game.run_frame(self, edit inputs: Cells, buttons: Row) -> Wires {
 // Lanes that started from one save mostly share either the page or the place with the first lane,
 // as when a pad moves something across a map. Then two small tables have all that they read.
 inline fn Game.read_data(self, pages: Row, places: Row) -> Row {
+  claim every lane in 0..lane_count { result[lane] == data_byte(@data, pages[lane], places[lane]) }
+
   page = pages[0]
   place = places[0]
   strays = lanes_where(lane => pages[lane] != page) & lanes_where(lane => places[lane] != place)
@@ -144,9 +181,16 @@ inline fn Game.read_data(self, pages: Row, places: Row) -> Row {
 // Reads a row's worth of data at a time, for all the lanes that want a byte of it. With a loop over
 // single lanes here, the compiler would make no AVX-512 version of the search.
 inline fn Game.read_scattered(self, pages: Row, places: Row) -> Row {
+  claim every lane in 0..lane_count { result[lane] == data_byte(@data, pages[lane], places[lane]) }
+
   parts = row_of(lane => places[lane] / lane_count)
   var bytes: Row = [0; lane_count], unread = Lanes.max_value()
   while unread != 0 {
+    invariant every lane in 0..lane_count {
+      bytes[lane]
+        == if has_bit(unread, lane) { 0 } else { data_byte(@data, pages[lane], places[lane]) }
+    }
+
     first = masks.first_set_bit(unread)
     (page, part) = (pages[first], parts[first])
     unread &= ~(lanes_where(lane => pages[lane] == page) & lanes_where(lane => parts[lane] == part))
