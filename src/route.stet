@@ -101,6 +101,16 @@ pub spec fn played(cartridge: Cartridge, route: [Buttons]) -> State {
   played(cartridge, route[..route.size - 1]).after_frame(cartridge, last)
 }
 
+// The route, and then these buttons for some frames.
+pub spec fn with_hold(route: [Buttons], buttons: Buttons, frames: Int) -> [Buttons] {
+  claim result.size == route.size + max(frames, 0)
+  claim every at in 0..result.size {
+    result[at] == if at < route.size { route[at] } else { buttons }
+  }
+
+  if frames <= 0 { route } else { with_hold(route, buttons, frames - 1) + [buttons] }
+}
+
 // The route wins in its last frame, and not before.
 pub spec fn wins_exactly(cartridge: Cartridge, route: [Buttons]) -> Bool {
   route.size > 0

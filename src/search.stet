@@ -9,7 +9,7 @@
 import ./archive { Archive, Capacity, Save }
 import ./machine { Buttons, Cartridge }
 import ./novelty { Seen }
-import ./route { Route, played, wins_exactly }
+import ./route { Route, played, wins_exactly, with_hold }
 
 pub const longest_hold = 8
 
@@ -125,15 +125,6 @@ fn extended(route: Route, buttons: Buttons, frames: Size) -> Route {
   claim result == with_hold(route, buttons, frames)
 
   route + List.filled(frames, buttons)
-}
-
-spec fn with_hold(route: [Buttons], buttons: Buttons, frames: Int) -> [Buttons] {
-  claim result.size == route.size + max(frames, 0)
-  claim every at in 0..result.size {
-    result[at] == if at < route.size { route[at] } else { buttons }
-  }
-
-  if frames <= 0 { route } else { with_hold(route, buttons, frames - 1) + [buttons] }
 }
 
 // All that the robot holds would come out the same if it were played from power-on.
