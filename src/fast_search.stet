@@ -3,14 +3,20 @@
 // A save's 64 choices of buttons are played side by side, and each hold goes on from where the one
 // before it stopped. That one left all of each lane's memory seen, so only what the lanes have
 // written since then can be new.
+part proofs/fast_search
+
 import masks
 import ./archive { Capacity }
 import ./circuit { Circuit, Store, max_cells, max_stores }
 import ./fans { Fans, Hold, SaveNumber }
-import ./lanes { Cells, Game, Lane, Lanes, Row, Wires, holds, lane_count, lanes_where, row_of }
-import ./machine { Memory, memory_size }
+import ./lanes {
+  Cells, Game, Lane, Lanes, Row, Wires, has_cells, has_wires, holds, lane_count, lanes_where,
+  row_of,
+}
+import ./machine { Address, Memory, State, memory_size }
 import ./search { Effort, Findings, button_choices, hold_lengths, longest_hold }
 import ./sieve { Sieve }
+import ./wiring { Frame }
 
 // Lanes are in the order that the plain search tries the buttons.
 const lane_buttons: Row = row_of(lane => button_choices[lane])
@@ -108,14 +114,7 @@ inline fn Robot.play(edit self, game: Game, branching: Branching, edit writes: W
   writes.count = 0
   for held in branching.length / 2 + 1..=branching.length {
     wires = game.run_frame(edit inputs, lane_buttons)
-    for at in 0..circuit.outputs.size { writes.outputs[at] = wires[circuit.outputs[at].value] }
-    for at in 0..circuit.stores.size {
-      store = StoreRows.of(circuit.stores[at], wires)
-      suspects |= store.lanes & @sieve.maybe_new(store.addresses, store.values)
-      writes.stores[writes.count] = store
-      writes.count += 1
-    }
-
+    suspects |= writes.add_frame(circuit, wires, @sieve)
     won = lanes_where(lane => not holds(circuit.is_unwon, wires, lane)) & ~winners.lanes
     if won != 0 {
       winners.add(won, held)
@@ -139,6 +138,69 @@ fn Robot.count_win(edit self, last_hold: Hold, frames: Size) {
   @best = Win { last_hold, frames }
 }
 
+// Takes down what a frame wrote, and returns the lanes in which a store may have left a new value.
+inline fn Writes.add_frame(edit self, circuit: Circuit, wires: Wires, sieve: Sieve) -> Lanes {
+  claim every lane: Lane {
+    if are_old((old self).made(), lane, sieve) and not has_bit(result, lane) {
+      are_old(@made(), lane, sieve)
+    }
+  }
+
+  claim every lane: Lane, frame: Frame, after: State {
+    if identical(frame.circuit, circuit)
+        and circuit.is_well_formed()
+        and has_wires(wires, lane, circuit.gates.size, frame)
+        and frame.spares_cells()
+        and frame.gives(after)
+        and explain((old self).made(), lane, circuit, sieve, frame.memory) {
+      @explains(lane, circuit, sieve, after.memory)
+    }
+  }
+
+  var suspects: Lanes = 0
+  for at in 0..circuit.outputs.size { @outputs[at] = wires[circuit.outputs[at].value] }
+  for at in 0..circuit.stores.size {
+    invariant every lane: Lane {
+      if are_old((old self).made(), lane, sieve) and not has_bit(suspects, lane) {
+        are_old(@made(), lane, sieve)
+      }
+    }
+
+    invariant every lane: Lane, frame: Frame {
+      if identical(frame.circuit, circuit)
+          and circuit.is_well_formed()
+          and has_wires(wires, lane, circuit.gates.size, frame)
+          and frame.spares_cells()
+          and explain((old self).made(), lane, circuit, sieve, frame.memory) {
+        every address: Address {
+          if last_stored(@made(), lane, address) is some(value) {
+            frame.stored(at, address) == value and not circuit.has_output(address)
+          } else {
+            circuit.has_output(address) or sieve.has(address, frame.stored(at, address))
+          }
+        }
+      }
+    }
+
+    store = StoreRows.of(circuit.stores[at], wires)
+    suspects |= store.lanes & sieve.maybe_new(store.addresses, store.values)
+    spec before = @made()
+    @stores[@count] = store
+    @count += 1
+    prove @made()[..@count - 1] == before
+    prove every lane: Lane, address: Address {
+      last_stored(@made(), lane, address)
+        == if store.hits(lane, address) {
+          some(store.values[lane])
+        } else {
+          last_stored(before, lane, address)
+        }
+    }
+  }
+
+  suspects
+}
+
 inline fn StoreRows.of(store: Store, wires: Wires) -> StoreRows {
   lanes = lanes_where(lane => not holds(store.is_skipped, wires, lane))
   StoreRows { addresses: wires[store.address], values: wires[store.value], lanes }
@@ -148,18 +210,55 @@ fn StoreRows.happens_in(self, lane: Lane) -> Bool { ((@lanes >> lane) & 1) == 1 
 
 // Records the values that a lane's writes left in its memory, and returns whether any was new.
 inline fn Writes.record(edit self, circuit: Circuit, lane: Lane, edit sieve: Sieve) -> Bool {
+  claim every memory: Memory {
+    if (old self).explains(lane, circuit, old sieve, memory) {
+      is_recording(sieve, old sieve, memory, result) and sieve.has_all(memory)
+    }
+  }
+
+  claim has_grown(sieve, old sieve)
+
   var is_new = false
   for at in 0..circuit.outputs.size {
+    invariant has_grown(sieve, old sieve)
+    invariant every done in 0..at {
+      done < max_cells and sieve.has(circuit.outputs[done].address, @outputs[done][lane])
+    }
+
+    invariant every memory: Memory {
+      if (old self).explains(lane, circuit, old sieve, memory) {
+        is_recording(sieve, old sieve, memory, is_new)
+      }
+    }
+
     is_new = sieve.record_by_address(circuit.outputs[at].address, @outputs[at][lane]) | is_new
   }
 
   // A value that was overwritten was never shown, so each address is read back after all the
   // stores.
-  for store in @stores[..@count] {
+  for _at, store in @stores[..@count] {
+    invariant every address: Address {
+      if last_stored(@made()[.._at], lane, address) is some(value) { @scratch[address] == value }
+    }
+
     if store.happens_in(lane) { @scratch[store.addresses[lane]] = store.values[lane] }
   }
 
-  for store in @stores[..@count] {
+  spec with_outputs = sieve
+  for _at, store in @stores[..@count] {
+    invariant has_grown(sieve, with_outputs)
+    invariant every address: Address {
+      if last_stored(@made()[.._at], lane, address) is not none {
+        sieve.has(address, @scratch[address])
+      }
+    }
+
+    invariant every memory: Memory {
+      if (old self).explains(lane, circuit, old sieve, memory) {
+        is_recording(sieve, old sieve, memory, is_new)
+      }
+    }
+
     address = store.addresses[lane]
     if store.happens_in(lane) { is_new = sieve.record(address, @scratch[address]) | is_new }
   }
