@@ -8,12 +8,17 @@ part proofs/fast_search
 import masks
 import ./archive { Capacity }
 import ./circuit { Circuit, Store, max_cells, max_stores }
-import ./fans { Fans, Hold, SaveNumber }
+import ./fans { Fan, Fans, Hold, SaveNumber }
 import ./lanes {
   Cells, Game, Lane, Lanes, Row, Wires, has_cells, has_wires, holds, lane_count, lanes_where,
   row_of,
 }
-import ./machine { Address, Memory, State, memory_size }
+import ./machine { Address, Buttons, Memory, State, memory_size }
+import ./route { Route, after_hold, played, wins_exactly, with_hold }
+import ./rules {
+  History, are_rightly_kept, has_the_fastest_win, lacks_nothing_new, is_branch_of, is_shown,
+  shows_something_new,
+}
 import ./search { Effort, Findings, button_choices, hold_lengths, longest_hold }
 import ./sieve { Sieve }
 import ./wiring { Frame }
@@ -26,38 +31,54 @@ const longest_stretch = longest_hold / 2
 
 // For speed, pass a constant game, and call this from a `simd fn`.
 pub inline fn explore(game: Game, capacity: Capacity) -> Findings {
+  claim if result.best is some(best) { wins_exactly(game.cartridge, best) }
+  claim result.effort.most_archived <= capacity
+  claim any history: History { history.accounts_for(game.cartridge, capacity, result) }
+
   var robot = Robot { fans: Fans.new(capacity, game.circuit.inputs.size), sieve: Sieve.new() }
   var writes = Writes {}
+  proof starts_sound(robot, game)
 
   // The saves made at a frame have the numbers from its item up to the next.
   var first_numbers: List<Size> = [0], frame = 0
   while not robot.is_finished(frame) {
+    invariant robot.is_sound(game) and robot.fans.capacity == capacity
+    invariant are_by_frame(robot.fans.routes, first_numbers, frame)
+      and robot.is_on_time(frame, 0, 0)
+    invariant robot.has_no_stale_save(frame)
+
     frame += 1
     first_numbers.push(robot.fans.next_number())
-    for length in hold_lengths {
-      start_frame = frame - length
-      if start_frame < 0 { continue }
-      for number in first_numbers[start_frame]..first_numbers[start_frame + 1] {
-        if number < robot.fans.first_number { continue }
-        robot.branch(
-          game,
-          Branching { parent: SaveNumber(number), start_frame, length },
-          edit writes,
-        )
-      }
+    for _at, length in hold_lengths {
+      invariant robot.is_sound(game) and robot.fans.capacity == capacity
+      invariant are_by_frame(robot.fans.routes, first_numbers, frame)
+      invariant robot.is_on_time(frame, hold_lengths.get(_at) else 0, 0)
+
+      robot.branch_all(game, first_numbers, frame, length, edit writes)
     }
 
     if frame >= longest_hold {
+      spec before = robot
       robot.fans.drop_before(first_numbers[frame - longest_hold + 1])
+      prove robot.is_sound(game) by { unfold before.is_sound(game) }
     }
   }
 
-  robot.findings()
+  findings = robot.findings()
+  proof finished(robot, game, frame, findings)
+  findings
 }
 
 type Win { last_hold: Hold, frames: Size }
 
-type Robot { fans: Fans, sieve: Sieve, best: Win? = none, frames: Size = 0, branches: Size = 0 }
+type Robot {
+  fans: Fans,
+  sieve: Sieve,
+  best: Win? = none,
+  frames: Size = 0,
+  branches: Size = 0,
+  held: ProofOnly<List<Int>> = proof_only([0]),  // the longest hold that each save has had
+}
 
 // The 64 branches that hold each choice of buttons for `length` frames, from one save.
 type Branching { parent: SaveNumber, start_frame: Size, length: Size }
@@ -83,6 +104,8 @@ fn Robot.is_finished(self, frame: Int) -> Bool {
 }
 
 fn Robot.findings(self) -> Findings {
+  claim @reports(result)
+
   effort = Effort {
     frames: @frames,
     branches: @branches,
@@ -93,27 +116,162 @@ fn Robot.findings(self) -> Findings {
   Findings { best: @best.map(best => @fans.route(best.last_hold)), effort }
 }
 
+// Tries every choice of buttons, for `length` frames, on each save that's that many frames old.
+inline fn Robot.branch_all(
+  edit self,
+  game: Game,
+  first_numbers: [Size],
+  frame: Int,
+  length: Size,
+  edit writes: Writes,
+) {
+  proved require @is_sound(game) and hold_lengths.has(length)
+  proved require are_by_frame(@fans.routes, first_numbers, frame) and @is_on_time(frame, length, 0)
+  claim @is_sound(game) and @fans.capacity == old @fans.capacity
+  claim are_by_frame(@fans.routes, first_numbers, frame) and @is_on_time(frame, length / 2, 0)
+
+  start_frame = frame - length
+  if start_frame < 0 { return }
+  for number in first_numbers[start_frame]..first_numbers[start_frame + 1] {
+    invariant @is_sound(game) and @fans.capacity == old @fans.capacity
+    invariant are_by_frame(@fans.routes, first_numbers, frame)
+      and @is_on_time(frame, length, number)
+
+    if number < @fans.first_number { continue }
+    @branch(game, Branching { parent: SaveNumber(number), start_frame, length }, edit writes)
+  }
+}
+
 inline fn Robot.branch(edit self, game: Game, branching: Branching, edit writes: Writes) {
+  spec route = (old @fans).routes[branching.parent]
+  spec length = branching.length
+  proved require @is_sound(game) and @fans.has(branching.parent) and hold_lengths.has(length)
+  proved require route.size == branching.start_frame and @held.get(branching.parent) == length / 2
+  claim @is_sound(game)
+  claim @has_branched(old self, branching)
+
+  // Every win among these branches is counted, and the best one never gets slower.
+  claim has_counted(@best, game, route, length) and is_no_slower(@best, old @best)
+
+  // Each branch that didn't win now shows nothing that the kept states don't.
+  claim has_seen(@sieve, game, route, length)
+
+  proof ready_for_more(@sieve, @best, game, @fans.routes, branching.parent, length)
   input_count = game.circuit.inputs.size
   var suspects = @play(game, branching, edit writes)
+  @held = proof_only(@held.with_item_at(branching.parent, length))
   while suspects != 0 {
+    invariant are_faithful(@fans, game, @held) and remembers(@sieve, game, @fans.routes)
+    invariant is_real(@best, game, @fans.routes)
+    invariant @has_branched(old self, branching) and has_grown(@sieve, old @sieve)
+    invariant every lane: Lane {
+      state = console(game, route, lane, length)
+      if has_bit(suspects, lane) {
+        not state.has_won
+          and writes.explains(lane, game.circuit, @sieve, state.memory)
+          and has_cells(writes.inputs, lane, game.circuit.inputs, state.memory)
+      } else {
+        state.has_won or @sieve.has_all(state.memory)
+      }
+    }
+
     lane = masks.first_set_bit(suspects)
     suspects = masks.clear_first_set_bit(suspects)
-    if writes.record(game.circuit, lane, edit @sieve) {
+    spec earlier = @sieve
+    is_new = writes.record(game.circuit, lane, edit @sieve)
+    proof recorded(@sieve, earlier, game, @fans.routes, branching.parent, lane, length, is_new)
+    if is_new {
       @fans.add(branching.hold(lane, branching.length), input_count, at => writes.inputs[at][lane])
+      @held = proof_only(@held + [0])
+      proof starts_faithful(
+        @fans.fan(@held.size - 1),
+        game,
+        with_hold(route, buttons_in(lane), length),
+      )
     }
   }
+
+  prove every number, kept in (old @fans).routes {
+    has_tried(@sieve, @best, game, kept, (old @held)[number])
+  } by {
+    stays_tried(@sieve, @best, old self, game, kept, (old @held)[number])
+  }
+
+  proof tried_further(@sieve, @best, game, route, length)
 }
 
 // Plays the frames that this hold adds to the last. Returns the lanes that may show something new,
 // which leaves out those that have won.
 inline fn Robot.play(edit self, game: Game, branching: Branching, edit writes: Writes) -> Lanes {
+  spec route = (old @fans).routes[branching.parent]
+  proved require @fans.has(branching.parent) and @fans.input_count == game.circuit.inputs.size
+  proved require route.size == branching.start_frame and 1 <= branching.length <= longest_hold
+  proved require is_faithful(@fans.fan(branching.parent), game, route, branching.length / 2)
+  proved require has_seen(@sieve, game, route, branching.length / 2)
+  proved require has_counted(@best, game, route, branching.length / 2)
+    and is_real(@best, game, @fans.routes)
+
+  // Going on from the last hold gives just what restoring the parent would, and alters no other
+  // save.
+  claim is_faithful(@fans.fan(branching.parent), game, route, branching.length)
+  claim every other in @fans.first_number..@fans.routes.size {
+    other == branching.parent or @fans.fan(other) == (old @fans).fan(other)
+  }
+
+  claim @fans.largest_size() == (old @fans).largest_size()
+
+  // Every win is counted, and the best one never gets slower.
+  claim is_real(@best, game, @fans.routes) and is_no_slower(@best, old @best)
+  claim has_counted(@best, game, route, branching.length)
+
+  claim every lane: Lane {
+    state = console(game, route, lane, branching.length)
+    if has_bit(result, lane) {
+      not state.has_won
+        and writes.explains(lane, game.circuit, @sieve, state.memory)
+        and has_cells(writes.inputs, lane, game.circuit.inputs, state.memory)
+    } else {
+      state.has_won or @sieve.has_all(state.memory)
+    }
+  }
+
   circuit = game.circuit
   var inputs = @fans.inputs_of(branching.parent, circuit.inputs.size)
   var winners = @fans.winners_of(branching.parent), suspects: Lanes = 0
   writes.count = 0
-  for held in branching.length / 2 + 1..=branching.length {
+  for held in branching.length / 2 + 1..branching.length + 1 {
+    invariant are_consoles(inputs, winners.lanes, game, route, held - 1)
+    invariant is_real(@best, game, @fans.routes) and is_no_slower(@best, old @best)
+    invariant has_counted(@best, game, route, held - 1)
+    invariant every lane: Lane {
+      has_bit(suspects, lane) or are_old(writes.made(), lane, @sieve)
+    }
+
+    invariant every lane: Lane {
+      state = console(game, route, lane, held - 1)
+      state.has_won
+        or (explain(writes.made(), lane, circuit, @sieve, state.memory)
+          and (held == branching.length / 2 + 1
+            or has_cells(writes.outputs, lane, circuit.outputs, state.memory)))
+    }
+
     wires = game.run_frame(edit inputs, lane_buttons)
+    prove every lane: Lane {
+      frame = next_frame(game, route, lane, held - 1)
+      next = console(game, route, lane, held)
+      if console(game, route, lane, held - 1).has_won {
+        next.has_won
+      } else {
+        has_wires(wires, lane, circuit.gates.size, frame)
+          and frame.spares_cells()
+          and frame.gives(next)
+          and (not next.has_won
+            or wins_exactly(game.cartridge, with_hold(route, buttons_in(lane), held)))
+      }
+    } by {
+      holding_on(game, route, lane, held - 1)
+    }
+
     suspects |= writes.add_frame(circuit, wires, @sieve)
     won = lanes_where(lane => not holds(circuit.is_unwon, wires, lane)) & ~winners.lanes
     if won != 0 {
@@ -126,8 +284,29 @@ inline fn Robot.play(edit self, game: Game, branching: Branching, edit writes: W
   @branches += lane_count
   @frames += winners.frames + (lane_count - winners.lanes.count_ones()) * branching.length
   for at in 0..circuit.inputs.size { writes.inputs[at] = inputs[at] }
+  spec by_stores = suspects
   for at in 0..circuit.outputs.size {
+    invariant every lane: Lane {
+      if not has_bit(suspects, lane) {
+        not has_bit(by_stores, lane) and every done in 0..at {
+          @sieve.has(circuit.outputs[done].address, writes.outputs[done][lane])
+        }
+      }
+    }
+
     suspects |= @sieve.new_at(circuit.outputs[at].address, writes.outputs[at])
+  }
+
+  prove every lane: Lane {
+    state = console(game, route, lane, branching.length)
+    state.has_won
+      or (writes.explains(lane, circuit, @sieve, state.memory)
+        and has_cells(writes.inputs, lane, circuit.inputs, state.memory))
+  }
+
+  prove every lane: Lane {
+    state = console(game, route, lane, branching.length)
+    state.has_won or has_bit(suspects, lane) or @sieve.has_all(state.memory)
   }
 
   suspects & ~winners.lanes

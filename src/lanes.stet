@@ -109,8 +109,8 @@ pub inline fn Game.run_console(self, edit state: State, buttons: Buttons) {
 }
 
 // The lane has this memory's byte in each of the cells.
-pub spec fn has_cells(rows: Cells, lane: Lane, cells: [Cell], memory: Memory) -> Bool {
-  cells.size <= max_cells and every at, cell in cells { rows[at][lane] == memory[cell.address] }
+pub spec fn has_cells(rows: [Row], lane: Lane, cells: [Cell], memory: Memory) -> Bool {
+  cells.size <= rows.size and every at, cell in cells { rows[at][lane] == memory[cell.address] }
 }
 
 // The lane's first `count` wires are the frame's.

@@ -111,6 +111,18 @@ pub spec fn with_hold(route: [Buttons], buttons: Buttons, frames: Int) -> [Butto
   if frames <= 0 { route } else { with_hold(route, buttons, frames - 1) + [buttons] }
 }
 
+// The state from restoring what the route leads to, and holding these buttons for some frames.
+pub spec fn after_hold(
+  cartridge: Cartridge,
+  route: [Buttons],
+  buttons: Buttons,
+  frames: Int,
+) -> State {
+  opaque
+
+  played(cartridge, with_hold(route, buttons, frames))
+}
+
 // The route wins in its last frame, and not before.
 pub spec fn wins_exactly(cartridge: Cartridge, route: [Buttons]) -> Bool {
   route.size > 0
