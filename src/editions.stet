@@ -6,7 +6,8 @@ import ./fast_search
 import ./lanes { Game }
 import ./machine
 import ./maze { Edition }
-import ./route { Ending, Route, played }
+import ./route { Ending, Route, played, wins_exactly }
+import ./rules { History }
 import ./search { Findings }
 
 const original: Game = game_of(:original)
@@ -19,6 +20,13 @@ fn game_of(edition: Edition) -> Game {
 }
 
 pub fn explore(edition: Edition, capacity: Capacity) -> Findings {
+  // The route wins on the plain console, from power-on, in its last frame and not before.
+  claim if result.best is some(best) { wins_exactly(maze.cartridge(edition), best) }
+  claim result.effort.most_archived <= capacity
+  claim any history: History {
+    history.accounts_for(maze.cartridge(edition), capacity, result)
+  }
+
   tested claim same as plain_explore
 
   match edition {
