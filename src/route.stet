@@ -15,29 +15,74 @@ BadWord is Shown {
   }
 }
 
+// The frames that a word stands for.
+spec fn frames_of(word: Text) -> [Buttons] {
+  if parse_hold(word) is some((buttons, frames)) { with_hold([], buttons, frames) } else { [] }
+}
+
+// Each word is a hold, and together they're the route.
+pub spec fn spell(words: [Text], route: [Buttons]) -> Bool {
+  (every word in words { parse_hold(word) is not none })
+    and words.flat_map(word => frames_of(word)) == route
+}
+
 pub fn to_words(route: [Buttons]) -> List<Text> {
-  var words = List<Text>()
-  for hold in route.chunks_by(buttons => buttons) {
-    for part in hold.chunks(max_word_frames) { words.push("{buttons_text(part[0])}:{part.size}") }
+  claim spell(result, route)
+
+  var words = List<Text>(), start: Size = 0
+  while start < route.size {
+    invariant start <= route.size and spell(words, route[..start])
+
+    rest = route[start..].first_items(max_word_frames)
+    frames = rest.find_where(buttons => buttons != rest[0]) else rest.size
+    words.push(hold_text(rest[0], frames))
+    start += frames
   }
 
   words
 }
 
+fn hold_text(buttons: Buttons, frames: Size) -> Text {
+  claim if 1 <= frames <= max_word_frames { parse_hold(result) == (buttons, frames) }
+  claim not result.has(' ')
+
+  "{buttons_text(buttons)}:{frames}"
+}
+
+// The text is these buttons' names, in any order, with a plus between each two.
+spec fn is_naming(text: [u8], buttons: Buttons) -> Bool {
+  if buttons == 0 { return text == "wait" }
+  (every part in text.parts('+') {
+    any button: Button { part == button.name }
+  })
+    and every button: Button {
+      text.parts('+').has(button.name) == ((buttons & button.bit) != 0)
+    }
+}
+
 fn buttons_text(buttons: Buttons) -> Text {
+  claim is_naming(result, buttons) and not result.has(':') and not result.has(' ')
+
   if buttons == 0 { return "wait" }
   Button.all.filter(button => (buttons & button.bit) != 0).map(button => button.name).join("+")
 }
 
 pub fn from_words(words: [Text]) -> Route {
+  claim succeeds == every word in words { parse_hold(word) is not none }
+  claim if succeeds { spell(words, result) }
+
   var route = List<Buttons>()
-  for word in words {
+  for _at, word in words {
+    invariant spell(words[.._at], route)
+
     (buttons, frames) = parse_hold(word) else fail BadWord { word }
     route.grow_by(frames, buttons)
   }
 
   route
 }
+
+pub proof fn a_route_reads_back(route: [Buttons]) { claim from_words(to_words(route)) == route }
 
 // Returns a word's buttons and its number of frames.
 pub fn parse_hold(word: Str) -> (Buttons, Size)? {
@@ -48,10 +93,23 @@ pub fn parse_hold(word: Str) -> (Buttons, Size)? {
 }
 
 fn parse_buttons(names: Str) -> Buttons? {
+  claim every buttons: Buttons {
+    if is_naming(names, buttons) { result == buttons }
+  }
+
   if names == "wait" { return 0 }
-  var buttons: Buttons = 0
-  for name in names.split('+') { buttons |= (try Button.from_name(name)).bit }
-  buttons
+  var held: Buttons = 0
+  spec var done: List<[u8]> = []
+  for name in names.split('+') {
+    invariant done + _rest.remaining() == names.parts('+')
+    invariant every button: Button { done.has(button.name) == ((held & button.bit) != 0) }
+
+    held |= (try Button.from_name(name)).bit
+    spec done += [name]
+  }
+
+  proof same_bits(held)
+  held
 }
 
 pub data Ending { state: State, frames: Size }
@@ -136,4 +194,19 @@ proof fn stays_won(cartridge: Cartridge, route: [Buttons], won_at: Int, later: I
   claim played(cartridge, route[..later]).has_won
 
   if won_at < later { stays_won(cartridge, route, won_at, later - 1) }
+}
+
+proof fn same_bits(held: Buttons) {
+  claim every buttons: Buttons {
+    if every button: Button { ((held & button.bit) != 0) == ((buttons & button.bit) != 0) } {
+      held == buttons
+    }
+  }
+
+  prove Button.up.bit == 1
+    and Button.down.bit == 2
+    and Button.left.bit == 4
+    and Button.right.bit == 8
+    and Button.a.bit == 16
+    and Button.b.bit == 32
 }
