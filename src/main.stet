@@ -4,7 +4,7 @@ import io
 import ./archive { Capacity }
 import ./editions
 import ./maze { Edition }
-import ./route
+import ./route { wins_exactly }
 
 // Hunts for a fast route through a maze game on an invented console.
 data Options {
@@ -23,8 +23,6 @@ data SearchOptions {
 Options is cli.Cli { command as "COMMAND" }
 SearchOptions is cli.Cli { archive as "--archive STATES" }
 
-const words_per_line = 6
-
 const exit_won: u8 = 0
 const exit_not_won: u8 = 1
 const exit_bad_usage: u8 = 2
@@ -42,10 +40,8 @@ fn simple_replay() -> (Edition, route.Route)? {
   command_at = Int(is_patched)
   if (try args.get(command_at)) != "replay" { return none }
 
-  var inputs: route.Route = []
-  for word in args[command_at + 1..] {
-    (buttons, frames) = try route.parse_hold(word)
-    inputs.grow_by(frames, buttons)
+  inputs = route.from_words(args[command_at + 1..].map(word => copy Str(word))) catch _ {
+    return none
   }
 
   (if is_patched { :patched } else { :original }, inputs)
@@ -64,6 +60,21 @@ fn run_options() -> u8 {
 }
 
 fn show_search(edition: Edition, capacity: Capacity) -> u8 {
+  claim before show_route(shown) { wins_exactly(maze.cartridge(edition), shown) }
+  claim before show_replay(replayed, inputs) {
+    replayed == edition and last show_route(shown) returned _ and shown == inputs
+  }
+
+  claim any editions.explore(searched, limit) returned findings {
+    searched == edition
+      and limit == capacity
+      and if findings.best is some(best) {
+        result == exit_won and show_route(best) called
+      } else {
+        result == exit_not_won
+      }
+  }
+
   findings = editions.explore(edition, capacity)
   effort = findings.effort
   Console.print(
@@ -77,15 +88,34 @@ fn show_search(edition: Edition, capacity: Capacity) -> u8 {
     return exit_not_won
   }
 
-  Console.print("\nBest route, {best.size} frames:")
-  for words in route.to_words(best).chunks(words_per_line) { Console.print("  {words.join(" ")}") }
-  Console.print("")
+  show_route(best)
   show_replay(edition, best)
 }
 
+fn show_route(best: route.Route) {
+  claim io.printed()
+    == "\nBest route, {best.size} frames:\n"
+      + route.to_lines(best).flat_map(line => "  {line}\n".bytes)
+      + "\n"
+
+  Console.print("\nBest route, {best.size} frames:")
+  for line in route.to_lines(best) { Console.print("  {line}") }
+  Console.print("")
+}
+
 fn show_replay(edition: Edition, inputs: route.Route) -> u8 {
+  claim Console.print.calls.size == 1
+  claim result
+    == if route.played(maze.cartridge(edition), inputs).has_won { exit_won } else { exit_not_won }
+  claim before Console.print(text) {
+    if wins_exactly(maze.cartridge(edition), inputs) {
+      text.contains("Won in {inputs.size.with_noun("frame", "frames")}")
+    }
+  }
+
   played = editions.replay(edition, inputs)
   ending = played.ending
+  proof route.a_win_is_reported(ending, maze.cartridge(edition), inputs)
   path = played.trail.draw()
   has_won = ending.state.has_won
   frames = ending.frames.with_noun("frame", "frames")

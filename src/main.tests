@@ -28,6 +28,17 @@ test "a replay is the same however its command line is written" with scenarios {
   })
 }
 
+// `simple_replay` takes the first form, and the `--` leaves the second to `cli.read`.
+test "both ways of reading a replay accept and refuse the same words" with scenarios {
+  with_tool(() => {
+    word =
+      each("down:999", "wait:1", "b+down+down:07", "down:0", "down:1000", "down", "replay", "é")
+    edition = each("", "--patched ")
+    expect run_command("{edition}replay down:2 {word} right:9")
+      == run_command("{edition}replay -- down:2 {word} right:9")
+  })
+}
+
 test "a bad hold is refused" with scenarios {
   with_tool(() => {
     result = run_command("replay down:8 jump:2")

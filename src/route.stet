@@ -7,6 +7,8 @@ pub type Route = List<Buttons>
 // A longer hold takes several words.
 const max_word_frames = 999
 
+const words_per_line = 6
+
 pub type BadWord { pub word: Text }
 
 BadWord is Shown {
@@ -28,10 +30,12 @@ pub spec fn spell(words: [Text], route: [Buttons]) -> Bool {
 
 pub fn to_words(route: [Buttons]) -> List<Text> {
   claim spell(result, route)
+  claim every word in result { not word.has(' ') }
 
   var words = List<Text>(), start: Size = 0
   while start < route.size {
     invariant start <= route.size and spell(words, route[..start])
+    invariant every word in words { not word.has(' ') }
 
     rest = route[start..].first_items(max_word_frames)
     frames = rest.find_where(buttons => buttons != rest[0]) else rest.size
@@ -40,6 +44,24 @@ pub fn to_words(route: [Buttons]) -> List<Text> {
   }
 
   words
+}
+
+// The route's words, a few to a line, with a space between each two.
+pub fn to_lines(route: [Buttons]) -> List<Text> {
+  claim result.flat_map(line => line.parts(' ')) == to_words(route)
+
+  words = to_words(route)
+  var lines = List<Text>(), start: Size = 0
+  while start < words.size {
+    invariant start <= words.size and lines.flat_map(line => line.parts(' ')) == words[..start]
+
+    line = words[start..].first_items(words_per_line)
+    prove line.join(" ").parts(' ') == line
+    lines.push(line.join(" "))
+    start += line.size
+  }
+
+  lines
 }
 
 fn hold_text(buttons: Buttons, frames: Size) -> Text {
@@ -126,10 +148,14 @@ pub spec fn Ending.is_of(self, cartridge: Cartridge, route: [Buttons]) -> Bool {
 }
 
 pub proof fn a_win_is_reported(ending: Ending, cartridge: Cartridge, route: [Buttons]) {
-  require ending.is_of(cartridge, route), wins_exactly(cartridge, route)
-  claim ending.state.has_won and ending.frames == route.size
+  require ending.is_of(cartridge, route)
+  claim ending.state.has_won == played(cartridge, route).has_won
+  claim if wins_exactly(cartridge, route) { ending.frames == route.size }
 
-  if ending.frames < route.size { stays_won(cartridge, route, ending.frames, route.size - 1) }
+  if ending.frames < route.size {
+    stays_won(cartridge, route, ending.frames, route.size - 1)
+    stays_won(cartridge, route, ending.frames, route.size)
+  }
 }
 
 // Plays a route from power-on, and passes `watch` the state after each frame. If the game is won,

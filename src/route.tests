@@ -18,6 +18,11 @@ test "a very long hold takes several words" {
   expect from_words(to_words(route)) == route
 }
 
+test "a line has six words" {
+  expect to_lines([1, 2, 1, 2, 1, 2, 4, 4]) == ["up:1 down:1 up:1 down:1 up:1 down:1", "left:2"]
+  expect to_lines([]).is_empty()
+}
+
 test "a word that isn't a hold is refused" {
   word: Text = each(
     "",
