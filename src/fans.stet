@@ -183,7 +183,6 @@ pub inline fn Fans.update(
 ) {
   proved require input_count == @input_count
   claim @fan(number) == Fan { inputs: inputs[..input_count], winners }
-  claim @largest_size() == (old self).largest_size()
   claim every other in @first_number..@routes.size {
     other == number or @fan(other) == (old self).fan(other)
   }

@@ -16,8 +16,8 @@ import ./lanes {
 import ./machine { Address, Buttons, Memory, State, memory_size }
 import ./route { Route, after_hold, played, wins_exactly, with_hold }
 import ./rules {
-  History, are_rightly_kept, has_the_fastest_win, lacks_nothing_new, is_branch_of, is_shown,
-  shows_something_new,
+  History, are_rightly_kept, has_no_faster_win, has_nothing_new, is_branch_of, is_shown,
+  shows_something_new, wins_within,
 }
 import ./search { Effort, Findings, button_choices, hold_lengths, longest_hold }
 import ./sieve { Sieve }
@@ -65,7 +65,7 @@ pub inline fn explore(game: Game, capacity: Capacity) -> Findings {
   }
 
   findings = robot.findings()
-  proof finished(robot, game, frame, findings)
+  proof finished(robot, game, first_numbers, frame, findings)
   findings
 }
 
@@ -217,8 +217,6 @@ inline fn Robot.play(edit self, game: Game, branching: Branching, edit writes: W
   claim every other in @fans.first_number..@fans.routes.size {
     other == branching.parent or @fans.fan(other) == (old @fans).fan(other)
   }
-
-  claim @fans.largest_size() == (old @fans).largest_size()
 
   // Every win is counted, and the best one never gets slower.
   claim is_real(@best, game, @fans.routes) and is_no_slower(@best, old @best)

@@ -2,7 +2,7 @@
 // from power-on, with no word of how states are stored. Nothing here is compiled.
 import ./machine { Address, Buttons, Cartridge }
 import ./route { Route, after_hold, played, with_hold }
-import ./search { Findings, hold_lengths, longest_hold }
+import ./search { Findings, hold_lengths }
 
 // One of the routes leaves this value at this address.
 pub spec fn is_shown(cartridge: Cartridge, kept: [Route], address: Address, value: u8) -> Bool {
@@ -35,40 +35,51 @@ pub spec fn are_rightly_kept(cartridge: Cartridge, kept: [Route]) -> Bool {
     and shows_something_new(cartridge, earlier, last)
 }
 
-spec fn wins_within(best: Route?, frames: Int) -> Bool {
+pub spec fn wins_within(best: Route?, frames: Int) -> Bool {
   best is some(route) and route.size <= frames
 }
 
-// No hold from a kept state wins sooner than the best route, and if there's none, no hold wins.
-pub spec fn has_the_fastest_win(cartridge: Cartridge, kept: [Route], best: Route?) -> Bool {
-  every parent in kept {
-    every buttons: Buttons, frames: Int {
-      if 1 <= frames <= longest_hold and after_hold(cartridge, parent, buttons, frames).has_won {
-        wins_within(best, parent.size + frames)
-      }
+// No choice of buttons wins sooner than the best route, in a hold of this length from the parent.
+// If there's no best route, none wins at all.
+pub spec fn has_no_faster_win(
+  cartridge: Cartridge,
+  best: Route?,
+  parent: [Buttons],
+  length: Int,
+) -> Bool {
+  every buttons: Buttons, frames: Int {
+    if 1 <= frames <= length and after_hold(cartridge, parent, buttons, frames).has_won {
+      wins_within(best, parent.size + frames)
     }
   }
 }
 
-// No branch of a kept state shows a value that the kept states lack, unless it wins, or is too late
-// to beat the best route.
-pub spec fn lacks_nothing_new(cartridge: Cartridge, kept: [Route], best: Route?) -> Bool {
-  every parent in kept {
-    every buttons: Buttons, length: Int, address: Address {
-      state = after_hold(cartridge, parent, buttons, length)
-      if hold_lengths.has(length)
-          and not state.has_won
-          and not wins_within(best, parent.size + length) {
-        is_shown(cartridge, kept, address, state.memory[address])
-      }
-    }
+// No hold of this length from the parent shows a value that the kept states lack, unless it wins.
+pub spec fn has_nothing_new(
+  cartridge: Cartridge,
+  kept: [Route],
+  parent: [Buttons],
+  length: Int,
+) -> Bool {
+  every buttons: Buttons, address: Address {
+    state = after_hold(cartridge, parent, buttons, length)
+    state.has_won or is_shown(cartridge, kept, address, state.memory[address])
   }
 }
 
 // The routes of all the states that a search kept, in order.
 pub spec data History { kept: [Route] }
 
-// A full archive drops states before all their branches are tried, so less can be said then.
+// The archive has room for this state until a hold of this length from it has ended.
+pub spec fn History.has_room(self, capacity: Int, number: Int, length: Int) -> Bool {
+  require 0 <= number < @kept.size
+
+  newer = @kept.get(number + capacity) else return true
+  newer.size > @kept[number].size + length
+}
+
+// States were rightly kept, in order of their frames. While there was room for one, none of its
+// branches was missed, unless it came too late to beat the best route.
 pub spec fn History.accounts_for(
   self,
   cartridge: Cartridge,
@@ -79,7 +90,14 @@ pub spec fn History.accounts_for(
 
   @kept.size == findings.effort.kept + 1
     and are_rightly_kept(cartridge, @kept)
-    and (findings.effort.most_archived == capacity
-      or (has_the_fastest_win(cartridge, @kept, findings.best)
-        and lacks_nothing_new(cartridge, @kept, findings.best)))
+    and (every number in 1..@kept.size { @kept[number - 1].size <= @kept[number].size })
+    and every number, parent in @kept {
+      every length: Int {
+        if hold_lengths.has(length) and @has_room(capacity, number, length) {
+          has_no_faster_win(cartridge, findings.best, parent, length)
+            and (wins_within(findings.best, parent.size + 1)
+              or has_nothing_new(cartridge, @kept, parent, length))
+        }
+      }
+    }
 }

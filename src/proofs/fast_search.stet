@@ -198,9 +198,8 @@ spec fn Robot.has_branched(self, earlier: Robot, branching: Branching) -> Bool {
       @held[number] == 0 and @fans.routes[number].size == branching.start_frame + branching.length
     })
     and @fans.capacity == earlier.fans.capacity
-    and @fans.largest_size() >= earlier.fans.largest_size()
     and @fans.first_number >= earlier.fans.first_number
-    and (@fans.first_number == earlier.fans.first_number or @fans.largest_size() == @fans.capacity)
+    and (@fans.first_number == earlier.fans.first_number or @fans.size() == @fans.capacity)
 }
 
 proof fn holding_nothing(game: Game, route: [Buttons]) {
@@ -330,12 +329,14 @@ spec fn due(age: Int) -> Int {
 }
 
 // Each save has had the holds that end before this frame, and those that end at it and come before
-// this length and number. One that's gone had them all, unless the archive has been full.
+// this length and number. One that's gone had them all, unless a newer save pushed it out.
 spec fn Robot.is_on_time(self, frame: Int, length: Int, next: Int) -> Bool {
   @held.size == @fans.routes.size and every number, route in @fans.routes {
     age = frame - route.size
     if number < @fans.first_number {
-      @held[number] == longest_hold or @fans.largest_size() == @fans.capacity
+      @held[number] == longest_hold
+        or (@fans.routes.get(number + @fans.capacity) is some(newer)
+          and @held[number] >= due(newer.size - route.size - 1))
     } else {
       @held[number]
         == due(if age > length or (age == length and number < next) { age } else { age - 1 })
@@ -360,79 +361,58 @@ spec fn Robot.reports(self, findings: Findings) -> Bool {
     }
 }
 
-const has_every_choice: Bool = every buttons in 0..lane_count { lane_buttons.has(u8(buttons)) }
-
 spec fn lane_of(buttons: Buttons) -> Lane {
   opaque
 
   claim buttons_in(result) == buttons
 
-  prove has_every_choice
-
   lane_buttons.find(buttons) else 0
 }
 
-// The route has had each hold, apart from those that are too late to beat the best win.
-spec fn is_spent(best: Win?, route: [Buttons], held: Int) -> Bool {
-  held == longest_hold or (held >= 0 and is_within(best, route.size + 1))
-}
-
-proof fn finished(robot: Robot, game: Game, frame: Int, findings: Findings) {
+proof fn finished(robot: Robot, game: Game, first_numbers: [Size], frame: Int, findings: Findings) {
   spec kept = robot.fans.routes
+  spec history = History { kept }
 
   require robot.is_sound(game), robot.reports(findings), robot.is_finished(frame)
-  require robot.is_on_time(frame, 0, 0), robot.has_no_stale_save(frame)
+  require are_by_frame(kept, first_numbers, frame),
+    robot.is_on_time(frame, 0, 0),
+    robot.has_no_stale_save(frame)
 
   claim if findings.best is some(best) { wins_exactly(game.cartridge, best) }
-  claim History { kept }.accounts_for(game.cartridge, robot.fans.capacity, findings)
+  claim history.accounts_for(game.cartridge, robot.fans.capacity, findings)
 
   unfold robot.is_sound(game)
   prove are_rightly_kept(game.cartridge, kept)
-  if robot.fans.largest_size() != robot.fans.capacity {
-    prove every number, route in kept { is_spent(robot.best, route, robot.held[number]) }
-    prove every number, route in kept {
-      every buttons: Buttons, frames: Int {
-        if 1 <= frames <= longest_hold
-            and after_hold(game.cartridge, route, buttons, frames).has_won {
-          is_within(robot.best, route.size + frames)
-        }
-      }
-    } by {
-      nothing_is_missed(robot.sieve, robot.best, game, route, robot.held[number])
-    }
+  prove every number in 1..kept.size { kept[number - 1].size <= kept[number].size } by {
+    prove number - 1 >= first_numbers[kept[number - 1].size]
+  }
 
-    prove has_the_fastest_win(game.cartridge, kept, findings.best)
-    prove every number, route in kept {
-      every buttons: Buttons, length: Int {
-        state = after_hold(game.cartridge, route, buttons, length)
-        if hold_lengths.has(length)
-            and not state.has_won
-            and not is_within(robot.best, route.size + length) {
-          robot.sieve.has_all(state.memory)
-        }
-      }
-    } by {
-      nothing_is_missed(robot.sieve, robot.best, game, route, robot.held[number])
-    }
+  prove every frames: Int {
+    is_within(robot.best, frames) == wins_within(findings.best, frames)
+  }
 
-    prove lacks_nothing_new(game.cartridge, kept, findings.best) by {
-      unfold remembers(robot.sieve, game, kept)
+  prove every number, route in kept {
+    every length: Int {
+      if hold_lengths.has(length) and history.has_room(robot.fans.capacity, number, length) {
+        has_no_faster_win(game.cartridge, findings.best, route, length)
+          and (wins_within(findings.best, route.size + 1)
+            or has_nothing_new(game.cartridge, kept, route, length))
+      }
     }
+  } by {
+    nothing_is_missed(robot, game, findings.best, route, robot.held[number])
   }
 }
 
-proof fn nothing_is_missed(sieve: Sieve, best: Win?, game: Game, route: [Buttons], held: Int) {
-  require has_tried(sieve, best, game, route, held), is_spent(best, route, held)
-  claim every buttons: Buttons, frames: Int {
-    if 1 <= frames <= longest_hold and after_hold(game.cartridge, route, buttons, frames).has_won {
-      is_within(best, route.size + frames)
-    }
-  }
-
-  claim every buttons: Buttons, length: Int {
-    state = after_hold(game.cartridge, route, buttons, length)
-    if hold_lengths.has(length) and not state.has_won and not is_within(best, route.size + length) {
-      sieve.has_all(state.memory)
+// The lanes have every choice of buttons, so what's true of each lane is true of each choice.
+proof fn nothing_is_missed(robot: Robot, game: Game, best: Route?, route: [Buttons], held: Int) {
+  require has_tried(robot.sieve, robot.best, game, route, held),
+    remembers(robot.sieve, game, robot.fans.routes)
+  require every frames: Int { is_within(robot.best, frames) == wins_within(best, frames) }
+  claim every length in 1..=held {
+    if hold_lengths.has(length) {
+      has_no_faster_win(game.cartridge, best, route, length)
+        and has_nothing_new(game.cartridge, robot.fans.routes, route, length)
     }
   }
 
