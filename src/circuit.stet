@@ -115,10 +115,6 @@ pub inline fn Circuit.run_frame(self, data: [u8], edit state: State, buttons: Bu
   }
 
   for at in 0..@outputs.size {
-    invariant every address in 0..memory_size {
-      @has_output(address) or state.memory[address] == frame.memory[address]
-    }
-
     invariant every after: State {
       if frame.gives(after) {
         every done in 0..at {
@@ -309,18 +305,6 @@ fn Translator.join_jumps_to(edit self, at: Int) {
   }
 
   while @jumps.find_last_where(jump => jump.target == at) is some(latest) {
-    invariant every jump in @jumps {
-      any earlier in old @jumps { earlier.target == jump.target }
-    }
-
-    invariant every frame: Frame {
-      if @leads_to(frame) { (old self).leads_to(frame) }
-    }
-
-    invariant every frame: Frame, console: Processor {
-      if @leads_to(frame) and (old self).tracks(frame, at, console) { @tracks(frame, at, console) }
-    }
-
     jumped = @jumps.remove(latest).path
     @path = if @path.take() is some(path) { @join(path, jumped) } else { jumped }
   }
@@ -529,15 +513,7 @@ fn Translator.cells(edit self, path: CodePath, addresses: [Address]) -> List<Cel
   }
 
   var cells = List<Cell>()
-  for _at, address in addresses {
-    invariant cells.size == _at and lead_cells(addresses[.._at], cells)
-    invariant if addresses == old @inputs { @inputs == old @inputs }
-    invariant every frame: Frame {
-      if @leads_to(frame) { (old self).leads_to(frame) and path.leaves(frame, cells) }
-    }
-
-    cells.push(Cell { address, value: @load(path, address) })
-  }
+  for address in addresses { cells.push(Cell { address, value: @load(path, address) }) }
 
   cells
 }

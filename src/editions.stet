@@ -23,10 +23,13 @@ pub fn explore(edition: Edition, capacity: Capacity) -> Findings {
   // The route wins on the plain console, from power-on, in its last frame and not before.
   claim if result.best is some(best) { wins_exactly(maze.cartridge(edition), best) }
   claim result.effort.most_archived <= capacity
+
+  // States are kept just if they're new, and the fastest win is reported. See src/rules.stet.
   claim any history: History {
     history.accounts_for(maze.cartridge(edition), capacity, result)
   }
 
+  // Most generated calls take the plain search too long, so test/plain.stet compares the two.
   tested claim same as plain_explore
 
   match edition {
@@ -56,6 +59,7 @@ pub simd fn replay(edition: Edition, inputs: Route) -> Replay {
   }
 }
 
+// The edition is only there for the claims.
 inline fn replay_on(_edition: Edition, inputs: Route, game: Game) -> Replay {
   proved require identical(game.cartridge, maze.cartridge(_edition))
   claim result.ending.is_of(game.cartridge, inputs)

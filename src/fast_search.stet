@@ -42,25 +42,21 @@ pub inline fn explore(game: Game, capacity: Capacity) -> Findings {
   // The saves made at a frame have the numbers from its item up to the next.
   var first_numbers: List<Size> = [0], frame = 0
   while not robot.is_finished(frame) {
-    invariant robot.is_sound(game) and robot.fans.capacity == capacity
-    invariant are_by_frame(robot.fans.routes, first_numbers, frame)
+    // Each fan is what restoring its save would give, and has had just the holds that are due.
+    invariant robot.is_sound(game)
+      and robot.fans.capacity == capacity
+      and are_by_frame(robot.fans.routes, first_numbers, frame)
       and robot.is_on_time(frame, 0, 0)
-    invariant robot.has_no_stale_save(frame)
+      and robot.has_no_stale_save(frame)
 
     frame += 1
     first_numbers.push(robot.fans.next_number())
-    for _at, length in hold_lengths {
-      invariant robot.is_sound(game) and robot.fans.capacity == capacity
-      invariant are_by_frame(robot.fans.routes, first_numbers, frame)
-      invariant robot.is_on_time(frame, hold_lengths.get(_at) else 0, 0)
-
+    for length in hold_lengths {
       robot.branch_all(game, first_numbers, frame, length, edit writes)
     }
 
     if frame >= longest_hold {
-      spec before = robot
       robot.fans.drop_before(first_numbers[frame - longest_hold + 1])
-      prove robot.is_sound(game) by { unfold before.is_sound(game) }
     }
   }
 
@@ -133,7 +129,6 @@ inline fn Robot.branch_all(
   start_frame = frame - length
   if start_frame < 0 { return }
   for number in first_numbers[start_frame]..first_numbers[start_frame + 1] {
-    invariant @is_sound(game) and @fans.capacity == old @fans.capacity
     invariant are_by_frame(@fans.routes, first_numbers, frame)
       and @is_on_time(frame, length, number)
 
@@ -164,16 +159,7 @@ inline fn Robot.branch(edit self, game: Game, branching: Branching, edit writes:
     invariant are_faithful(@fans, game, @held) and remembers(@sieve, game, @fans.routes)
     invariant is_real(@best, game, @fans.routes)
     invariant @has_branched(old self, branching) and has_grown(@sieve, old @sieve)
-    invariant every lane: Lane {
-      state = console(game, route, lane, length)
-      if has_bit(suspects, lane) {
-        not state.has_won
-          and writes.explains(lane, game.circuit, @sieve, state.memory)
-          and has_cells(writes.inputs, lane, game.circuit.inputs, state.memory)
-      } else {
-        state.has_won or @sieve.has_all(state.memory)
-      }
-    }
+    invariant writes.is_left_to_record(suspects, @sieve, game, route, length)
 
     lane = masks.first_set_bit(suspects)
     suspects = masks.clear_first_set_bit(suspects)
@@ -222,16 +208,7 @@ inline fn Robot.play(edit self, game: Game, branching: Branching, edit writes: W
   claim is_real(@best, game, @fans.routes) and is_no_slower(@best, old @best)
   claim has_counted(@best, game, route, branching.length)
 
-  claim every lane: Lane {
-    state = console(game, route, lane, branching.length)
-    if has_bit(result, lane) {
-      not state.has_won
-        and writes.explains(lane, game.circuit, @sieve, state.memory)
-        and has_cells(writes.inputs, lane, game.circuit.inputs, state.memory)
-    } else {
-      state.has_won or @sieve.has_all(state.memory)
-    }
-  }
+  claim writes.is_left_to_record(result, @sieve, game, route, branching.length)
 
   circuit = game.circuit
   var inputs = @fans.inputs_of(branching.parent, circuit.inputs.size)
@@ -397,15 +374,8 @@ inline fn Writes.record(edit self, circuit: Circuit, lane: Lane, edit sieve: Sie
 
   var is_new = false
   for at in 0..circuit.outputs.size {
-    invariant has_grown(sieve, old sieve)
     invariant every done in 0..at {
       done < max_cells and sieve.has(circuit.outputs[done].address, @outputs[done][lane])
-    }
-
-    invariant every memory: Memory {
-      if (old self).explains(lane, circuit, old sieve, memory) {
-        is_recording(sieve, old sieve, memory, is_new)
-      }
     }
 
     is_new = sieve.record_by_address(circuit.outputs[at].address, @outputs[at][lane]) | is_new

@@ -96,15 +96,13 @@ pub proof fn frame_is_right(game: Game, state: State, buttons: Buttons) {
   spec frame = game.frame(state, buttons)
   claim frame.spares_cells()
   claim if not state.has_won { frame.gives(state.after_frame(game.cartridge, buttons)) }
-
-  unfold plays(game.circuit, game.cartridge)
 }
 
 // Plays a frame on a single console.
 pub inline fn Game.run_console(self, edit state: State, buttons: Buttons) {
   claim state == (old state).after_frame(@cartridge, buttons)
 
-  proof frame_is_right(self, state, buttons)
+  proof frame_is_right(self, state, buttons)  // This is where the translator's proof comes in.
   @circuit.run_frame(@data, edit state, buttons)
 }
 
@@ -138,6 +136,7 @@ pub inline fn Game.run_frame(self, edit inputs: Cells, buttons: Row) -> Wires {
 
   var wires: Wires = [[0; lane_count]; max_gates]
   for at in 0..@circuit.gates.size {
+    // The wires so far are right, whatever is in the memory that the lanes don't hold.
     invariant every lane: Lane, frame: Frame {
       if @feeds(inputs, buttons, lane, frame) { has_wires(wires, lane, at, frame) }
     }

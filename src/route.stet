@@ -34,9 +34,6 @@ pub fn to_words(route: [Buttons]) -> List<Text> {
 
   var words = List<Text>(), start: Size = 0
   while start < route.size {
-    invariant start <= route.size and spell(words, route[..start])
-    invariant every word in words { not word.has(' ') }
-
     rest = route[start..].first_items(max_word_frames)
     frames = rest.find_where(buttons => buttons != rest[0]) else rest.size
     words.push(hold_text(rest[0], frames))
@@ -53,10 +50,7 @@ pub fn to_lines(route: [Buttons]) -> List<Text> {
   words = to_words(route)
   var lines = List<Text>(), start: Size = 0
   while start < words.size {
-    invariant start <= words.size and lines.flat_map(line => line.parts(' ')) == words[..start]
-
     line = words[start..].first_items(words_per_line)
-    prove line.join(" ").parts(' ') == line
     lines.push(line.join(" "))
     start += line.size
   }
@@ -94,9 +88,7 @@ pub fn from_words(words: [Text]) -> Route {
   claim if succeeds { spell(words, result) }
 
   var route = List<Buttons>()
-  for _at, word in words {
-    invariant spell(words[.._at], route)
-
+  for word in words {
     (buttons, frames) = parse_hold(word) else fail BadWord { word }
     route.grow_by(frames, buttons)
   }
@@ -151,11 +143,6 @@ pub proof fn a_win_is_reported(ending: Ending, cartridge: Cartridge, route: [But
   require ending.is_of(cartridge, route)
   claim ending.state.has_won == played(cartridge, route).has_won
   claim if wins_exactly(cartridge, route) { ending.frames == route.size }
-
-  if ending.frames < route.size {
-    stays_won(cartridge, route, ending.frames, route.size - 1)
-    stays_won(cartridge, route, ending.frames, route.size)
-  }
 }
 
 // Plays a route from power-on, and passes `watch` the state after each frame. If the game is won,
@@ -228,11 +215,4 @@ proof fn same_bits(held: Buttons) {
       held == buttons
     }
   }
-
-  prove Button.up.bit == 1
-    and Button.down.bit == 2
-    and Button.left.bit == 4
-    and Button.right.bit == 8
-    and Button.a.bit == 16
-    and Button.b.bit == 32
 }

@@ -98,7 +98,6 @@ fn Robot.branch(edit self, cartridge: Cartridge, parent: Save, buttons: Buttons,
 
   var state = parent.state, held = 0
   while held < length and not state.has_won {
-    invariant held >= 0
     invariant state == played(cartridge, with_hold(parent.route, buttons, held))
     invariant if state.has_won {
       wins_exactly(cartridge, with_hold(parent.route, buttons, held))

@@ -24,9 +24,6 @@ proof fn holding_on(game: Game, route: [Buttons], lane: Lane, held: Int) {
   claim if next.has_won and not now.has_won {
     wins_exactly(game.cartridge, with_hold(route, buttons_in(lane), held + 1))
   }
-
-  prove next == now.after_frame(game.cartridge, buttons_in(lane))
-  lanes.frame_is_right(game, now, buttons_in(lane))
 }
 
 // Each lane has won just if its console has, and otherwise it has that console's inputs.
@@ -55,6 +52,7 @@ spec fn has_seen(sieve: Sieve, game: Game, route: [Buttons], held: Int) -> Bool 
   }
 }
 
+// The win's route does win, in exactly its frames.
 spec fn is_real(best: Win?, game: Game, routes: [Route]) -> Bool {
   best is none
     or (best is some(win)
@@ -116,6 +114,27 @@ spec fn Writes.made(self) -> [StoreRows] { @stores.first_items(@count) }
 spec fn Writes.explains(self, lane: Lane, circuit: Circuit, sieve: Sieve, memory: Memory) -> Bool {
   has_cells(@outputs, lane, circuit.outputs, memory)
     and explain(@made(), lane, circuit, sieve, memory)
+}
+
+// Each suspect's writes and inputs are here, and no other lane has anything new to show.
+spec fn Writes.is_left_to_record(
+  self,
+  suspects: Lanes,
+  sieve: Sieve,
+  game: Game,
+  route: [Buttons],
+  held: Int,
+) -> Bool {
+  every lane: Lane {
+    state = console(game, route, lane, held)
+    if has_bit(suspects, lane) {
+      not state.has_won
+        and @explains(lane, game.circuit, sieve, state.memory)
+        and has_cells(@inputs, lane, game.circuit.inputs, state.memory)
+    } else {
+      state.has_won or sieve.has_all(state.memory)
+    }
+  }
 }
 
 // None of the lane's stores left a new value.
@@ -202,12 +221,6 @@ spec fn Robot.has_branched(self, earlier: Robot, branching: Branching) -> Bool {
     and (@fans.first_number == earlier.fans.first_number or @fans.size() == @fans.capacity)
 }
 
-proof fn holding_nothing(game: Game, route: [Buttons]) {
-  claim every lane: Lane {
-    console(game, route, lane, 0) == played(game.cartridge, route)
-  }
-}
-
 proof fn ready_for_more(
   sieve: Sieve,
   best: Win?,
@@ -220,15 +233,6 @@ proof fn ready_for_more(
   require has_tried(sieve, best, game, kept[number], length / 2)
   claim has_seen(sieve, game, kept[number], length / 2)
   claim has_counted(best, game, kept[number], length / 2)
-
-  holding_nothing(game, kept[number])
-}
-
-proof fn stays_seen(sieve: Sieve, earlier: Sieve, game: Game, route: [Buttons]) {
-  require has_grown(sieve, earlier)
-  claim every held: Int {
-    if has_seen(earlier, game, route, held) { has_seen(sieve, game, route, held) }
-  }
 }
 
 proof fn stays_tried(
@@ -242,8 +246,6 @@ proof fn stays_tried(
   require has_grown(sieve, earlier.sieve), is_no_slower(best, earlier.best)
   require has_tried(earlier.sieve, earlier.best, game, route, held)
   claim has_tried(sieve, best, game, route, held)
-
-  stays_seen(sieve, earlier.sieve, game, route)
 }
 
 proof fn tried_further(sieve: Sieve, best: Win?, game: Game, route: [Buttons], length: Int) {
@@ -273,10 +275,7 @@ proof fn recorded(
 
   claim if is_new { remembers(sieve, game, kept + [route]) } else { remembers(sieve, game, kept) }
 
-  prove state == played(game.cartridge, route)
-  prove (kept + [route])[..kept.size] == kept
   prove is_branch_of(kept, route)
-  prove if is_new { shows_something_new(game.cartridge, kept, route) }
   prove every address: Address, value: u8 {
     is_shown(game.cartridge, kept + [route], address, value)
       == (is_shown(game.cartridge, kept, address, value) or state.memory[address] == value)
@@ -293,8 +292,6 @@ proof fn starts_faithful(fan: Fan, game: Game, route: [Buttons]) {
   }
 
   claim is_faithful(fan, game, route, 0)
-
-  holding_nothing(game, route)
 }
 
 proof fn starts_sound(robot: Robot, game: Game) {
@@ -306,10 +303,6 @@ proof fn starts_sound(robot: Robot, game: Game) {
   require every address: Address, value: u8 { robot.sieve.has(address, value) == (value == 0) }
 
   claim robot.is_sound(game)
-
-  prove played(game.cartridge, routes[0]) == machine.power_on()
-  prove remembers(robot.sieve, game, routes)
-  starts_faithful(robot.fans.fan(0), game, routes[0])
 }
 
 // Saves are in order of their frames, and each item is the first number at that frame or later.
@@ -381,14 +374,8 @@ proof fn finished(robot: Robot, game: Game, first_numbers: [Size], frame: Int, f
   claim if findings.best is some(best) { wins_exactly(game.cartridge, best) }
   claim history.accounts_for(game.cartridge, robot.fans.capacity, findings)
 
-  unfold robot.is_sound(game)
-  prove are_rightly_kept(game.cartridge, kept)
   prove every number in 1..kept.size { kept[number - 1].size <= kept[number].size } by {
     prove number - 1 >= first_numbers[kept[number - 1].size]
-  }
-
-  prove every frames: Int {
-    is_within(robot.best, frames) == wins_within(findings.best, frames)
   }
 
   prove every number, route in kept {
