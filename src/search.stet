@@ -5,7 +5,7 @@
 // are tried in order of the frame at which they end. That way the quickest one is first, and a
 // shortcut isn't thrown away because the long way round was found earlier.
 //
-// This is the plain version, which has the proofs. The command runs src/fast_search.stet.
+// This is the plain version, which tests compare with. The command runs src/fast_search.stet.
 import ./archive { Archive, Capacity, Save }
 import ./machine { Buttons, Cartridge }
 import ./novelty { Seen }
@@ -93,11 +93,29 @@ fn Robot.branch(edit self, cartridge: Cartridge, parent: Save, buttons: Buttons,
       == (old @archive).saves[number - (old @archive).first_number]
   }
 
+  // A branch that shows something new is kept, unless it wins.
+  spec whole = with_hold(parent.route, buttons, length)
+  claim if not played(cartridge, whole).has_won
+      and not (old @seen).has_all(played(cartridge, whole).memory) {
+    @archive.saves.last() is some(kept) and kept.route == whole
+  }
+
+  // A win is counted, at the frame that it comes.
+  claim every frames in 1..=length {
+    if played(cartridge, with_hold(parent.route, buttons, frames)).has_won {
+      @best is some(best) and best.size <= parent.route.size + frames
+    }
+  }
+
   // The best route never gets slower.
   claim if old @best is some(before) { @best is some(best) and best.size <= before.size }
 
   var state = parent.state, held = 0
   while held < length and not state.has_won {
+    invariant 0 <= held <= length and every frames in 0..held {
+      not played(cartridge, with_hold(parent.route, buttons, frames)).has_won
+    }
+
     invariant state == played(cartridge, with_hold(parent.route, buttons, held))
     invariant if state.has_won {
       wins_exactly(cartridge, with_hold(parent.route, buttons, held))
@@ -105,6 +123,12 @@ fn Robot.branch(edit self, cartridge: Cartridge, parent: Save, buttons: Buttons,
 
     state.run_frame(cartridge, buttons)
     held += 1
+  }
+
+  prove every frames in held..length + 1 {
+    if state.has_won {
+      played(cartridge, with_hold(parent.route, buttons, frames)).has_won
+    }
   }
 
   @effort.frames += held
