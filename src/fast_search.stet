@@ -151,13 +151,11 @@ inline fn Robot.branch(edit self, game: Game, branching: Branching, edit writes:
   // Each branch that didn't win now shows nothing that the kept states don't.
   claim has_seen(@sieve, game, route, length)
 
-  proof ready_for_more(@sieve, @best, game, @fans.routes, branching.parent, length)
   input_count = game.circuit.inputs.size
   var suspects = @play(game, branching, edit writes)
   @held = proof_only(@held.with_item_at(branching.parent, length))
   while suspects != 0 {
     invariant are_faithful(@fans, game, @held) and remembers(@sieve, game, @fans.routes)
-    invariant is_real(@best, game, @fans.routes)
     invariant @has_branched(old self, branching) and has_grown(@sieve, old @sieve)
     invariant writes.is_left_to_record(suspects, @sieve, game, route, length)
 

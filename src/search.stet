@@ -117,9 +117,6 @@ fn Robot.branch(edit self, cartridge: Cartridge, parent: Save, buttons: Buttons,
     }
 
     invariant state == played(cartridge, with_hold(parent.route, buttons, held))
-    invariant if state.has_won {
-      wins_exactly(cartridge, with_hold(parent.route, buttons, held))
-    }
 
     state.run_frame(cartridge, buttons)
     held += 1

@@ -221,20 +221,6 @@ spec fn Robot.has_branched(self, earlier: Robot, branching: Branching) -> Bool {
     and (@fans.first_number == earlier.fans.first_number or @fans.size() == @fans.capacity)
 }
 
-proof fn ready_for_more(
-  sieve: Sieve,
-  best: Win?,
-  game: Game,
-  kept: [Route],
-  number: Int,
-  length: Int,
-) {
-  require 0 <= number < kept.size, hold_lengths.has(length), remembers(sieve, game, kept)
-  require has_tried(sieve, best, game, kept[number], length / 2)
-  claim has_seen(sieve, game, kept[number], length / 2)
-  claim has_counted(best, game, kept[number], length / 2)
-}
-
 proof fn stays_tried(
   sieve: Sieve,
   best: Win?,
@@ -275,7 +261,6 @@ proof fn recorded(
 
   claim if is_new { remembers(sieve, game, kept + [route]) } else { remembers(sieve, game, kept) }
 
-  prove is_branch_of(kept, route)
   prove every address: Address, value: u8 {
     is_shown(game.cartridge, kept + [route], address, value)
       == (is_shown(game.cartridge, kept, address, value) or state.memory[address] == value)
