@@ -69,17 +69,27 @@ A cartridge has a circuit if its code has no loops, its indexed stores stay clea
 The sweep of 34 searches and their 34 replays takes 24 ms with AVX-512, of which starting the 68 processes is 9. With only AVX2 it takes about 60 ms, and the plain search takes 6 to 7 s. The compiler decides whether to make the AVX-512 version, so after changing the search, see that `stet build -v` still lists it.
 
 ## What's proved
-These are proved of the plain search and the plain replay, for any cartridge. The command runs the fast ones, and it's only tested that they agree with the plain ones.
-- A route that the search returns wins in its last frame, and not before, when it's played from power-on. The replay then reports a win in exactly that many frames.
-- Every state in the archive is exactly what its route gives from power-on, and a frame's result depends only on the state, the cartridge and the buttons. So restoring a state and repeating the same inputs gives identical memory.
-- A branch alters no save that stays in the archive, including its parent.
-- A branch is saved only if it shows a value that isn't yet in the table of seen values. Recording a memory adds exactly its values to that table, and loses none.
+These are proved of the search and the replay that the command runs, for both editions and any archive size. "The console" is the plain one in src/machine.stet, which the proofs take as the definition. The main claims are in src/editions.stet and src/main.stet, and src/rules.stet has the terms that they use.
+
+- **Every reported route wins on the console, from power-on, in its last frame and not before.** The heading gives that many frames, the words under it read back as just that route, and the last line says that it won in that many.
+- **Restoring a state and repeating the same inputs gives identical memory.** A save holds only some bytes. But for any hold, each lane has the bytes, the writes and the win signal that the console would have after playing the save's whole route from power-on, and then that hold.
+- **Branching never alters the parent.** A save's lanes are played on in place, and each longer hold still gives just what restoring the untouched parent would. Playing, adding or dropping a save alters no other that stays, and a slot that's used again keeps nothing of its last save.
+- A state is kept only if it shows a value that no state kept before it showed at that address.
+- No new branch is lost, and the fastest win is the one reported. That is, take any hold of 1, 2, 4 or 8 frames from any kept state, unless a full archive pushed that state out by the frame at which the hold ends. It doesn't win sooner than the reported route, and if none is reported, it doesn't win. If it doesn't win, then kept states show all of its values, unless it starts too late to beat the route. The best route never gets slower, even in a full archive.
 - The archive never holds more states than its limit.
-- A branch never replaces the best route with a slower one.
+- A replay ends in the console's state, at the first frame that wins or else at the route's end, and it exits with 0 just if the console has won. Its path is the plain replay's.
+- Whenever a cartridge has a circuit, that gives the console's next state, for any memory and any buttons.
+
+The plain search is still proved too: its route wins, its saves are what their routes give, it keeps a branch just if it's new, it counts each win, it alters no save and it keeps its limit.
+
+### Where the proofs stop
+- They're about runs that finish. It isn't proved that the search ends or that it never panics.
+- That the maze has a circuit isn't proved, but checked as the program is built. That covers loops, the circuit's sizes, the order of its gates and where its stores can land.
+- They're about the source. The vector instructions that the compiler makes from it are only tested, on the processor that runs the scripts.
 
 ## What's only tested
-- That the fast search and replay give the plain ones' answers, which are the two `tested` claims in src/editions.stet. They're compared on the maze, and the search and the circuits also on generated games. test/sweep.sh checks all that the built program prints at 23 archive sizes against checksums from the plain search.
-- That the plain search ends, keeps every new branch and reports the fastest win that it met. It's compared with a version that has no save states, on generated games.
+- That the fast search ends with the plain one's very route and counts, which is the `tested` claim in src/editions.stet. So the counts of frames and branches, and which of two equally fast routes is reported, are only tested. The two are compared on generated games, and test/plain.stet compares the built program with the plain search at a spread of archive sizes. `slow/every_size.sh` does that at every size that makes a difference, and the gate doesn't run it. The plain search is itself compared with a version that has no save states.
 - That the robot finishes the maze and finds the slip. The built program's printed routes are replayed.
-- What each instruction does, and that the cartridge follows the rules above.
-- Writing and reading a route as words, and the drawing.
+- That each instruction does what src/machine.stet's comments say, and that the cartridge follows the rules above.
+- Which edition, archive size and words a command line gives, and which words are refused.
+- The drawing, the lines of counts, and the last line of a replay that doesn't win in its last frame. test/sweep.sh checks all that's printed at 23 archive sizes against checksums.
