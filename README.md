@@ -71,8 +71,8 @@ The sweep of 34 searches and their 34 replays takes 24 ms with AVX-512, of which
 ## What's proved
 These are proved of the search and the replay that the command runs, for both editions and any archive size. "The console" is the plain one in src/machine.stet, which the proofs take as the definition. The main claims are in src/editions.stet and src/main.stet, and src/rules.stet has the terms that they use.
 
-- **Every reported route wins on the console, from power-on, in its last frame and not before.** The heading gives that many frames, the words under it read back as just that route, and the last line says that it won in that many.
-- **Restoring a state and repeating the same inputs gives identical memory.** A save holds only some bytes. But for any hold, each lane has the bytes, the writes and the win signal that the console would have after playing the save's whole route from power-on, and then that hold.
+- **Every reported route wins on the console, from power-on, in its last frame and not before.** The heading gives that many frames, the words under it read back as just that route, and the verdict under the drawing says that it won in that many.
+- **Restoring a state and repeating the same inputs gives identical memory.** A save holds only some bytes. But for any hold, each lane has the win signal, and until it wins the bytes and the writes, that the console would have after playing the save's whole route from power-on, and then that hold.
 - **Branching never alters the parent.** A save's lanes are played on in place, and each longer hold still gives just what restoring the untouched parent would. Playing, adding or dropping a save alters no other that stays, and a slot that's used again keeps nothing of its last save.
 - A state is kept only if it shows a value that no state kept before it showed at that address.
 - No new branch is lost, and the fastest win is the one reported. That is, take any hold of 1, 2, 4 or 8 frames from any kept state, unless a full archive pushed that state out by the frame at which the hold ends. It doesn't win sooner than the reported route, and if none is reported, it doesn't win. If it doesn't win, then kept states show all of its values, unless it starts too late to beat the route. The best route never gets slower, even in a full archive.
@@ -80,7 +80,7 @@ These are proved of the search and the replay that the command runs, for both ed
 - A replay ends in the console's state, at the first frame that wins or else at the route's end, and it exits with 0 just if the console has won. Its path is the plain replay's.
 - Whenever a cartridge has a circuit, that gives the console's next state, for any memory and any buttons.
 
-The plain search is still proved too: its route wins, its saves are what their routes give, it keeps a branch just if it's new, it counts each win, it alters no save and it keeps its limit.
+The plain search is still proved too: its route wins, its saves are what their routes give, it keeps a branch just if it's new and hasn't won, it counts each win, it alters no save and it keeps its limit.
 
 ### Where the proofs stop
 - They're about runs that finish. It isn't proved that the search ends or that it never panics.
@@ -91,5 +91,5 @@ The plain search is still proved too: its route wins, its saves are what their r
 - That the fast search ends with the plain one's very route and counts, which is the `tested` claim in src/editions.stet. So the counts of frames and branches, and which of two equally fast routes is reported, are only tested. The two are compared on generated games, and test/plain.stet compares the built program with the plain search at a spread of archive sizes. `slow/every_size.sh` does that at every size that makes a difference, and the gate doesn't run it. The plain search is itself compared with a version that has no save states.
 - That the robot finishes the maze and finds the slip. The built program's printed routes are replayed.
 - That each instruction does what src/machine.stet's comments say, and that the cartridge follows the rules above.
-- Which edition, archive size and words a command line gives, and which words are refused.
-- The drawing, the lines of counts, and the last line of a replay that doesn't win in its last frame. test/sweep.sh checks all that's printed at 23 archive sizes against checksums.
+- `main` itself: which edition, archive size and words a command line gives, which words are refused, and that it passes the exit code on.
+- The drawing, the lines of counts, and the verdict on a route that doesn't win in its last frame. test/sweep.sh checks all that's printed at 23 archive sizes against checksums.

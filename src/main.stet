@@ -69,7 +69,7 @@ fn show_search(edition: Edition, capacity: Capacity) -> u8 {
     searched == edition
       and limit == capacity
       and if findings.best is some(best) {
-        result == exit_won and show_route(best) called
+        result == exit_won and show_route(best) called and show_replay(edition, best) called
       } else {
         result == exit_not_won
       }

@@ -114,6 +114,7 @@ spec fn joins(frame: Frame, first: CodePath, second: CodePath, joined: CodePath)
     and (first.goes_on_as(frame, joined) or second.goes_on_as(frame, joined))
 }
 
+// By its `about`, this is applied wherever two paths are joined.
 proof fn joined_fits(
   frame: Frame,
   first: CodePath,

@@ -363,6 +363,11 @@ proof fn finished(robot: Robot, game: Game, first_numbers: [Size], frame: Int, f
     prove number - 1 >= first_numbers[kept[number - 1].size]
   }
 
+  // The route that's reported is as long as the win that was counted.
+  prove every frames: Int {
+    is_within(robot.best, frames) == wins_within(findings.best, frames)
+  }
+
   prove every number, route in kept {
     every length: Int {
       if hold_lengths.has(length) and history.has_room(robot.fans.capacity, number, length) {
