@@ -363,11 +363,6 @@ proof fn finished(robot: Robot, game: Game, first_numbers: [Size], frame: Int, f
     prove number - 1 >= first_numbers[kept[number - 1].size]
   }
 
-  // The route that's reported is as long as the win that was counted.
-  prove every frames: Int {
-    is_within(robot.best, frames) == wins_within(findings.best, frames)
-  }
-
   prove every number, route in kept {
     every length: Int {
       if hold_lengths.has(length) and history.has_room(robot.fans.capacity, number, length) {
@@ -381,16 +376,27 @@ proof fn finished(robot: Robot, game: Game, first_numbers: [Size], frame: Int, f
   }
 }
 
+spec fn is_as_long(best: Route?, counted: Win?) -> Bool {
+  if counted is some(win) { best is some(route) and route.size == win.frames } else { best is none }
+}
+
 // The lanes have every choice of buttons, so what's true of each lane is true of each choice.
 proof fn nothing_is_missed(robot: Robot, game: Game, best: Route?, route: [Buttons], held: Int) {
   require has_tried(robot.sieve, robot.best, game, route, held),
     remembers(robot.sieve, game, robot.fans.routes)
-  require every frames: Int { is_within(robot.best, frames) == wins_within(best, frames) }
+  require is_as_long(best, robot.best)
   claim every length in 1..=held {
     if hold_lengths.has(length) {
       has_no_faster_win(game.cartridge, best, route, length)
         and has_nothing_new(game.cartridge, robot.fans.routes, route, length)
     }
+  }
+
+  // Naming the definitions keeps this proof quick.
+  proof {
+    unfold has_tried(robot.sieve, robot.best, game, route, held)
+    unfold has_counted(robot.best, game, route, held)
+    unfold remembers(robot.sieve, game, robot.fans.routes)
   }
 
   prove every buttons: Buttons, frames: Int {
