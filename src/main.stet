@@ -104,18 +104,27 @@ fn show_route(best: route.Route) {
 }
 
 fn show_replay(edition: Edition, inputs: route.Route) -> u8 {
+  spec cartridge = maze.cartridge(edition)
   claim Console.print.calls.size == 1
-  claim result
-    == if route.played(maze.cartridge(edition), inputs).has_won { exit_won } else { exit_not_won }
+  claim result == if route.played(cartridge, inputs).has_won { exit_won } else { exit_not_won }
+
+  // A win is timed at the frame that it comes, whatever holds follow it.
   claim before Console.print(text) {
-    if wins_exactly(maze.cartridge(edition), inputs) {
-      text.contains("Won in {inputs.size.with_noun("frame", "frames")}")
+    every won_at in 1..=inputs.size {
+      if wins_exactly(cartridge, inputs[..won_at]) {
+        text.contains("Won in {won_at.with_noun("frame", "frames")}")
+      }
     }
+  }
+
+  claim before Console.print(text) {
+    route.played(cartridge, inputs).has_won
+      or text.contains("Not won after {inputs.size.with_noun("frame", "frames")}")
   }
 
   played = editions.replay(edition, inputs)
   ending = played.ending
-  proof route.a_win_is_reported(ending, maze.cartridge(edition), inputs)
+  proof route.a_win_is_reported(ending, cartridge, inputs)
   path = played.trail.draw()
   has_won = ending.state.has_won
   frames = ending.frames.with_noun("frame", "frames")

@@ -142,7 +142,23 @@ pub spec fn Ending.is_of(self, cartridge: Cartridge, route: [Buttons]) -> Bool {
 pub proof fn a_win_is_reported(ending: Ending, cartridge: Cartridge, route: [Buttons]) {
   require ending.is_of(cartridge, route)
   claim ending.state.has_won == played(cartridge, route).has_won
-  claim if wins_exactly(cartridge, route) { ending.frames == route.size }
+  claim every won_at in 1..=route.size {
+    if wins_exactly(cartridge, route[..won_at]) { ending.state.has_won and ending.frames == won_at }
+  }
+
+  // A game stays won, so it can't be won for the first time at two different frames.
+  prove every won_at in 1..=route.size {
+    if wins_exactly(cartridge, route[..won_at]) { ending.state.has_won and ending.frames == won_at }
+  } by {
+    if won_at < ending.frames and played(cartridge, route[..won_at]).has_won {
+      stays_won(cartridge, route, won_at, ending.frames - 1)
+      stays_won(cartridge, route, won_at, ending.frames)
+    }
+
+    if ending.frames < won_at and ending.state.has_won {
+      stays_won(cartridge, route, ending.frames, won_at - 1)
+    }
+  }
 }
 
 // Plays a route from power-on, and passes `watch` the state after each frame. If the game is won,
