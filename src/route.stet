@@ -152,11 +152,6 @@ pub proof fn a_win_is_reported(ending: Ending, cartridge: Cartridge, route: [But
   } by {
     if won_at < ending.frames and played(cartridge, route[..won_at]).has_won {
       stays_won(cartridge, route, won_at, ending.frames - 1)
-      stays_won(cartridge, route, won_at, ending.frames)
-    }
-
-    if ending.frames < won_at and ending.state.has_won {
-      stays_won(cartridge, route, ending.frames, won_at - 1)
     }
   }
 }
