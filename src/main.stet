@@ -28,6 +28,10 @@ const exit_not_won: u8 = 1
 const exit_bad_usage: u8 = 2
 
 fn main() -> u8 {
+  // However the command line is read, the exit code is the search's or the replay's.
+  claim every show_search(_, _) returned code { result == code }
+  claim every show_replay(_, _) returned code { result == code }
+
   if simple_replay() is some((edition, inputs)) { return show_replay(edition, inputs) }
   run_options()
 }
