@@ -28,6 +28,29 @@ test "a replay is the same however its command line is written" with scenarios {
   })
 }
 
+// The route that an archive of this size leads to, in the original edition.
+fn found_holds(archive: Int) -> Text {
+  printed = run_command("search --archive {archive}").stdout
+  printed.lines().filter(line => line.starts_with("  ")).map(line => line.trim()).join(" ")
+}
+
+test "a replay that wins gives its time and its slips, and ignores later holds" with scenarios {
+  with_tool(() => {
+    (archive, walls, verdict) = each(
+      (10, 0, "Won in 348 frames, slipping through no walls."),
+      (16, 1, "Won in 123 frames, slipping through 1 wall (**)."),
+      (24, 2, "Won in 218 frames, slipping through 2 walls (**)."),
+    )
+
+    holds = found_holds(archive)
+    result = run_command("replay {holds}")
+    expect result.exit_code == 0 and last_line(result) == verdict
+    expect result.stdout.lines()[..maze.layout.size].sum(line => line.count("**")) == walls
+    expect run_command("replay {holds} down:9 left:9") == result
+    expect run_command("replay -- {holds} down:9 left:9") == result
+  })
+}
+
 // `simple_replay` takes the first form, and the `--` leaves the second to `cli.read`.
 test "both ways of reading a replay accept and refuse the same words" with scenarios {
   with_tool(() => {
@@ -52,6 +75,12 @@ test "an archive has to have room for a state" with scenarios {
   with_tool(() => {
     result = run_command("search --archive 0")
     expect result.exit_code == 2 and result.stdout == "" and result.stderr.contains("--archive")
+  })
+}
+
+test "the archive holds 1,024 states unless it's told otherwise" with scenarios {
+  with_tool(() => {
+    expect run_command("search --help").stdout.contains("(1024 by default)")
   })
 }
 
