@@ -57,6 +57,8 @@ The flaw is that the game only looks for a wall where a step lands, so a 5-pixel
 ## The search
 The robot restores each save, and holds each of the 64 choices of buttons for 8, 4, 2 and 1 frames. It saves the result only if some address shows a value that was never seen there before. Branches are tried in order of the frame at which they end, so each value is credited to the quickest branch that shows it. A save is dropped once all of its branches have been tried, or when it's the oldest in a full archive. The search ends when no branch is left that could win sooner. Its route needn't be the fastest possible.
 
+A small archive can give a much slower route, or none, and a slightly larger one isn't always better. Any size from 71 up finds the 116 frames.
+
 ## How it's made fast
 src/search.stet is the search written plainly. The command runs src/fast_search.stet, which finds the same route with the same counts.
 
@@ -64,26 +66,29 @@ src/search.stet is the search written plainly. The command runs src/fast_search.
 - A save's 64 choices of buttons are played at once, in the lanes of a vector (src/lanes.stet). Each hold goes on from where the shorter one stopped, and the frames that are reported count each branch in full.
 - A save holds only the bytes that a later frame can depend on, which are four in the maze (src/fans.stet). Only what a branch wrote is looked up for new values, for all lanes together (src/sieve.stet).
 
-A cartridge has a circuit if its code has no loops, its indexed stores stay clear of the addresses that it names, and it's within the sizes in src/circuit.stet. If an edit to the maze breaks that, the build fails.
+A cartridge has a circuit only if its code has no loops, its indexed stores stay clear of the addresses that it names, and it's within the sizes in src/circuit.stet. If an edit to the maze breaks that, the build fails.
 
-The sweep of 34 searches and their 34 replays takes 24 ms with AVX-512, of which starting the 68 processes is 9. With only AVX2 it takes about 60 ms, and the plain search takes 6 to 7 s. The compiler decides whether to make the AVX-512 version, so after changing the search, see that `stet build -v` still lists it.
+Running 34 searches and their 34 replays takes 24 ms with AVX-512, of which starting the 68 processes is 9. With only AVX2 it takes about 60 ms, and the plain search takes 6 to 7 s. The compiler decides whether to make the AVX-512 version, so after changing the search, see that `stet build -v` still lists it.
 
 ## What's proved
 These are proved of the search and the replay that the command runs, for both editions and any archive size. "The console" is the plain one in src/machine.stet, which the proofs take as the definition. The main claims are in src/editions.stet and src/main.stet, and src/rules.stet has the terms that they use.
 
-- **Every reported route wins on the console, from power-on, in its last frame and not before.** The heading gives that many frames, the words under it read back as just that route, and the verdict under the drawing says that it won in that many.
-- **Restoring a state and repeating the same inputs gives identical memory.** A save holds only some bytes. But for any hold, each lane has the win signal, and until it wins the bytes and the writes, that the console would have after playing the save's whole route from power-on, and then that hold.
-- **Branching never alters the parent.** A save's lanes are played on in place, and each longer hold still gives just what restoring the untouched parent would. Playing, adding or dropping a save alters no other that stays, and a slot that's used again keeps nothing of its last save.
-- A state is kept only if it shows a value that no state kept before it showed at that address.
-- No new branch is lost, and the fastest win is the one reported. That is, take any hold of 1, 2, 4 or 8 frames from any kept state, unless a full archive pushed that state out by the frame at which the hold ends. It doesn't win sooner than the reported route, and if none is reported, it doesn't win. If it doesn't win, then kept states show all of its values, unless it starts too late to beat the route. The best route never gets slower, even in a full archive.
-- The archive never holds more states than its limit.
-- A replay ends in the console's state, at the first frame that wins or else at the route's end, and it exits with 0 just if the console has won. Its path is the plain replay's.
+- **Every reported route wins from power-on, in its last frame and not before.** The heading gives that many frames, and the words under it read back as just that route.
+- **Restoring a state and repeating the same inputs gives identical memory.** A save holds only some bytes, but a branch from it gives what the console would if it played the whole route from power-on.
+- **Branching never alters the parent.** Each branch gives what it would from the untouched parent. Playing, adding or dropping one save alters no other that stays.
+- A branch is kept only if it shows a value that no state kept before it showed at that address.
+- No faster win is missed. No hold of 1, 2, 4 or 8 frames from a kept state wins sooner than the reported route, or wins at all if none is reported. The best route never gets slower as the search goes on.
+- No new value is missed. Each value that such a hold ends with is shown by some kept state, unless the hold wins or starts too late to beat the route.
+- The archive never holds more states than its limit. A dropped state leaves only its last hold behind, to rebuild routes from.
+- A replay stops at the first frame that wins on the console, or else at the route's end. Its verdict says whether it won, and after how many frames.
+- A search or a replay exits with 0 if the game was won, and with 1 if it wasn't.
 - Whenever a cartridge has a circuit, that gives the console's next state, for any memory and any buttons.
 
-The plain search is still proved too: its route wins, its saves are what their routes give, it keeps a branch just if it's new and hasn't won, it counts each win, it alters no save and it keeps its limit.
+The plain search, which only tests run, has less proved: a route that it reports wins, its saves are right and stay so, it keeps its limit, and it misses no win or new value in a branch that it tries.
 
 ### Where the proofs stop
-- They're about runs that finish. It isn't proved that the search ends or that it never panics.
+- A win or a value can be missed if a full archive pushed its state out by the frame at which the hold would end.
+- They're about runs that finish. It isn't proved that the search ends or that it never panics, though `slow/every_size.sh` runs every search that the command can make.
 - That the maze has a circuit isn't proved, but checked as the program is built. That covers loops, the circuit's sizes, the order of its gates and where its stores can land.
 - They're about the source. The vector instructions that the compiler makes from it are only tested, on the processor that runs the scripts.
 
@@ -91,5 +96,5 @@ The plain search is still proved too: its route wins, its saves are what their r
 - That the fast search ends with the plain one's very route and counts, which is the `tested` claim in src/editions.stet. So the counts of frames and branches, and which of two equally fast routes is reported, are only tested. The two are compared on generated games, and test/plain.stet compares the built program with the plain search at a spread of archive sizes. `slow/every_size.sh` does that at every size that makes a difference, and the gate doesn't run it. The plain search is itself compared with a version that has no save states.
 - That the robot finishes the maze and finds the slip. The built program's printed routes are replayed.
 - That each instruction does what src/machine.stet's comments say, and that the cartridge follows the rules above.
-- `main` itself: which edition, archive size and words a command line gives, which words are refused, and that it passes the exit code on.
-- The drawing, the lines of counts, and the verdict on a route that doesn't win in its last frame. test/sweep.sh checks all that's printed at 23 archive sizes against checksums.
+- Reading the command line: which edition, archive size and words it gives, and which words are refused.
+- The drawing, the number of walls slipped through, and the lines of counts. test/sweep.sh checks all that's printed at 23 archive sizes against checksums.
