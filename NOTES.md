@@ -1,24 +1,30 @@
 # Notes
 
 ## Open questions
-- **Should the robot go on once it can't beat its route?** The spec speaks of about a million frames, but doesn't say when the search ends. Here it ends when no branch is left that could win sooner, and the maze is sized so that this takes about a million frames.
-- **Should a small archive still find the shortcut?** A full archive drops its oldest save. So `--archive 13` wins in 125 frames, but 14, 15 and 17 find no route, and 24 takes 218 frames with no warning. The robot could choose what to drop more carefully, or say when it dropped a save early.
-- **Should "Played" count only the frames that were worked out?** It counts each branch in full, which makes 1,223,864. A longer hold goes on from the shorter one, so only 656,320 are worked out.
+- **What counts against `solve`'s limit?** Here it's the saves that are still to be branched from. To be sure of its answer, `solve` also remembers every state that it has seen, by the few bytes that later frames depend on. Those are only looked up and never restored, so they don't count, just as the values that `search` has seen don't. An open room of 64 by 64 has over 12 million of them, and has to finish at a limit of 2,000,000. So `--archive` doesn't bound all of `solve`'s memory.
 
 ## Rules that must always hold
+These are for any maze, either edition, and both `search` and `solve`, unless they say otherwise.
 1. Restoring a state and repeating the same inputs gives identical memory.
-2. Every reported route wins when it's replayed from power-on, in exactly the frames claimed.
+2. Every reported route wins when it's replayed from power-on, on that maze and edition, in exactly the frames claimed.
 3. Branching never alters the parent state.
-4. A state is kept only if some address shows a value that was never seen there before.
+4. `search` keeps a state only if some address shows a value that was never seen there before.
 5. The archive never holds more states than its limit.
 6. The reported route is the fastest win that the robot found.
-7. With the default archive, the robot finishes the maze, and finds the slip through a wall, knowing only the buttons, the memory and the win signal.
+7. The robot knows only the buttons, the memory and the win signal. With the default archive, it finishes the built-in maze, and finds the slip through a wall.
+8. No inputs win sooner than the route that `solve` reports, and it says "No route wins." only when none does, whatever the archive's size.
 
 ## Other rules
-- The robot looks for new values only where a hold ends without winning. A value that comes and goes within a hold hasn't been seen.
+- `search` ends when no branch is left that could win sooner. Its full archive drops the oldest save, with no warning.
+- "Played" counts each branch in full, even where a longer hold goes on from a shorter one.
+- `search` looks for new values only where a hold ends without winning. A value that comes and goes within a hold hasn't been seen.
 - A win counts even if its memory shows nothing new. It isn't saved, since the console stops there.
-- Of two wins that take the same number of frames, the one found first is reported.
-- The search uses no randomness, so the same options always print the same thing.
+- Of two wins that take the same number of frames, `search` reports the one that it found first.
+- Once a new state doesn't fit in `solve`'s archive, it keeps no more, but still branches from the saves that it has. A win from one of those is sure to be the right answer. Without one, it couldn't finish.
+- The robot uses no randomness, so the same options always print the same thing.
+- A route's heading has no comma in its number, as in "Best route, 1200 frames:", though the verdict has one.
+- A maze file's bad row is reported before a wrong number of rows, or a missing `S` or `G`. A blank line is a row, even at the end. A byte-order mark is a bad symbol, and so is a CR with no LF after it.
+- `--maze` may be given only once, and `-` isn't a file.
 - A replay stops at the frame that wins, and ignores any holds after it.
 - One word holds buttons for 1 to 999 frames. A longer hold takes several words.
 - Holding several directions at once moves the player nowhere, and the outer wall can't be slipped through.
