@@ -8,34 +8,13 @@
 // of up to a tile, but a lunge at top speed is 5 pixels, and from a wall's very edge it lands on
 // the other side.
 import ./assembler { Assembler }
+import ./layout as layouts { built_in }
 import ./machine { Address, Button, Cartridge, Instruction, Memory, page_size }
 
 pub const tile_pixels = 4
 const top_momentum = 12
 
-pub const layout: List<Text> = [
-  "#######################################",
-  "#S#.....#.......#...#.#.......#.......#",
-  "#.#####.#.#.###.#.#.#.#.###.#.###.###.#",
-  "#.....#...#.#.#...#.#.#.#.#.#.....#...#",
-  "#####.#.###.#.#####.#.#.#.#.#######.###",
-  "#.....#...#.#.#.....#...#.#..G#...#...#",
-  "#.#########.#.#.#####.###.###.#.#.###.#",
-  "#...#.....#.#.#.....#.#.....#.#.#...#.#",
-  "###.#.###.#.#.#####.#.#.#####.#####.#.#",
-  "#...#.#.#.#.#.....#.#...#.....#.....#.#",
-  "#.###.#.#.#.#.#.###.###.#.#####.#####.#",
-  "#...#.#...#.#.#...#.#.#.#...#...#.....#",
-  "###.#.###.#.#####.#.#.#.###.###.#.#####",
-  "#...#...#...#...#...#...#...#...#.#...#",
-  "#.#####.#####.#.#.#######.###.###.#.#.#",
-  "#.#.....#...#.#.#.......#.#.......#.#.#",
-  "#.#.#####.#.#.#.#######.#.#.#######.#.#",
-  "#.#.......#...#...#...#.#.#.........#.#",
-  "#.###############.#.###.#.###########.#",
-  "#.................#.......#...........#",
-  "#######################################",
-]
+pub const layout: List<Text> = built_in.rows
 
 // A place in the maze, in pixels from the top left.
 pub data Position { x: Int, y: Int }
