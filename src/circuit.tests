@@ -64,7 +64,7 @@ test "most generated games have a circuit" {
 }
 
 test "the maze has a circuit, and its next frame depends on four bytes" {
-  game = maze.cartridge(each(Edition.all))
+  game = maze.cartridge(maze.built_in(each(Edition.all)))
   circuit = translate(game) else panic("the maze has no circuit")
   expect circuit.inputs.map(cell => cell.address).sorted() == [0, 1, 2, 3]
   expect_same_frames(game, circuit, u32(each(0..10)))

@@ -1,11 +1,7 @@
 // Draws the player's path over the maze, two characters to a tile.
+import ./layout { Layout, Tile }
 import ./machine { State }
-import ./maze { Position, layout, tile_pixels }
-
-type Tile = (Int, Int)
-
-const columns = layout[0].size
-const tile_count = layout.size * columns
+import ./maze { Position, tile_pixels }
 
 table Way | arrow: Str {
   right   | "→ "
@@ -15,12 +11,14 @@ table Way | arrow: Str {
 }
 
 // The tile that the player is on, and the way that they last went from each one that they've left.
-pub type Trail { tile: Tile, ways: List<Way?> = List.filled(tile_count, none) }
+pub type Trail { layout: Layout, tile: Tile, ways: List<Way?> }
 
 // Walls that the path went through are counted by the tile.
 pub data Drawing { picture: Text, slips: Size }
 
-pub fn Trail.new() -> Trail { Trail { tile: tile_of(maze.start) } }
+pub fn Trail.new(layout: Layout) -> Trail {
+  Trail { layout, tile: layout.start, ways: List.filled(layout.rows.size * layout.width(), none) }
+}
 
 // Takes the state after the next frame. A step that jumps over a tile marks that one too.
 pub inline fn Trail.follow(edit self, state: State) {
@@ -29,9 +27,10 @@ pub inline fn Trail.follow(edit self, state: State) {
 }
 
 fn Trail.walk_to(edit self, target: Tile) {
+  columns = @layout.width()
   while @tile != target {
     (right, down) = ((target.0 - @tile.0).sign(), (target.1 - @tile.1).sign())
-    if @tile.0 < columns and @tile.1 < layout.size {
+    if @tile.0 < columns and @tile.1 < @layout.rows.size {
       @ways[@tile.1 * columns + @tile.0] = way_of(right, down)
     }
 
@@ -40,9 +39,10 @@ fn Trail.walk_to(edit self, target: Tile) {
 }
 
 pub fn Trail.draw(self) -> Drawing {
+  columns = @layout.width()
   var picture = "", slips = 0
-  picture.reserve(tile_count * "██".size + layout.size)
-  for row, line in layout {
+  picture.reserve(@ways.size * "██".size + @layout.rows.size)
+  for row, line in @layout.rows {
     for column, symbol in line.bytes {
       passed = @ways[row * columns + column]
       if symbol == '#' and passed is not none { slips += 1 }

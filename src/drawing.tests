@@ -1,8 +1,9 @@
 import ./route
 
 fn drawing_of(holds: [Text]) -> Drawing {
-  var trail = Trail.new()
-  _ = route.replay(maze.cartridge(:original), route.from_words(holds), state => trail.follow(state))
+  var trail = Trail.new(layout.built_in)
+  cartridge = maze.cartridge(maze.built_in(:original))
+  _ = route.replay(cartridge, route.from_words(holds), state => trail.follow(state))
   trail.draw()
 }
 
@@ -24,7 +25,7 @@ test "a tile shows the last way out of it" {
 
 test "an empty route leaves the maze bare" {
   expect drawing_of([]).picture
-    == layout
+    == layout.built_in.rows
       .map(line => line.replace("#", "██").replace(".", "  ") + "\n")
       .join("")
       .replace("S", "S ")
@@ -32,7 +33,7 @@ test "an empty route leaves the maze bare" {
 }
 
 test "a wall that's jumped is marked" {
-  var trail = Trail.new()
+  var trail = Trail.new(layout.built_in)
   for (x, y) in [(6, 14), (23, 14), (28, 14)] {
     var state = machine.power_on()
     state.memory[..2].copy_from([u8(x), u8(y)])
@@ -64,7 +65,7 @@ fn plain_drawing(tiles: [Tile]) -> Drawing {
   }
 
   var picture = ""
-  for row, line in layout {
+  for row, line in layout.built_in.rows {
     for column, symbol in line.bytes {
       picture.add(match (symbol, arrows.get((column, row))) {
         ('#', none) => "██"
@@ -83,7 +84,7 @@ fn plain_drawing(tiles: [Tile]) -> Drawing {
 }
 
 test "any path is drawn as a plain version does, even outside the maze" (spots: List<(u8, u8)>) {
-  var trail = Trail.new(), state = machine.power_on()
+  var trail = Trail.new(layout.built_in), state = machine.power_on()
   for (x, y) in spots {
     state.memory[..2].copy_from([x, y])
     trail.follow(state)

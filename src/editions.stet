@@ -1,38 +1,40 @@
-// The search and the replay, built once for each edition of the maze with its circuit as a
-// constant.
+// The search and the replay, built once for each edition of the built-in maze with its circuit as a
+// constant, and once for any other maze, whose circuit is made as the program runs.
 import ./archive { Capacity }
 import ./drawing { Trail }
 import ./fast_search
 import ./lanes { Game }
+import ./layout
 import ./machine
-import ./maze { Edition }
+import ./maze { Level }
 import ./route { Ending, Route, played, wins_exactly }
 import ./rules { History }
 import ./search { Findings }
 
-const original: Game = game_of(:original)
-const patched: Game = game_of(:patched)
+const original: Game = game_of(maze.built_in(:original))
+const patched: Game = game_of(maze.built_in(:patched))
 
-fn game_of(edition: Edition) -> Game {
-  claim identical(result.cartridge, maze.cartridge(edition))
+fn game_of(level: Level) -> Game {
+  claim identical(result.cartridge, maze.cartridge(level))
 
-  Game.of(maze.cartridge(edition)) else panic("the maze's code has to have a circuit")
+  Game.of(maze.cartridge(level)) else panic("the maze's code has to have a circuit")
 }
 
-pub fn explore(edition: Edition, capacity: Capacity) -> Findings {
+pub fn explore(level: Level, capacity: Capacity) -> Findings {
   // The route wins on the plain console, from power-on, in its last frame and not before.
-  claim if result.best is some(best) { wins_exactly(maze.cartridge(edition), best) }
+  claim if result.best is some(best) { wins_exactly(maze.cartridge(level), best) }
   claim result.effort.most_archived <= capacity
 
   // States are kept just if they're new, and the fastest win is reported. See src/rules.stet.
   claim any history: History {
-    history.accounts_for(maze.cartridge(edition), capacity, result)
+    history.accounts_for(maze.cartridge(level), capacity, result)
   }
 
   // Most generated calls take the plain search too long, so test/plain.stet compares the two.
   tested claim same as plain_explore
 
-  match edition {
+  if level.layout != layout.built_in { return explore_other(game_of(level), capacity) }
+  match level.edition {
     :original => explore_original(capacity)
     :patched => explore_patched(capacity)
   }
@@ -42,30 +44,34 @@ simd fn explore_original(capacity: Capacity) -> Findings { fast_search.explore(o
 
 simd fn explore_patched(capacity: Capacity) -> Findings { fast_search.explore(patched, capacity) }
 
-fn plain_explore(edition: Edition, capacity: Capacity) -> Findings {
-  search.explore(maze.cartridge(edition), capacity)
+simd fn explore_other(game: Game, capacity: Capacity) -> Findings {
+  fast_search.explore(game, capacity)
+}
+
+fn plain_explore(level: Level, capacity: Capacity) -> Findings {
+  search.explore(maze.cartridge(level), capacity)
 }
 
 pub data Replay { ending: Ending, trail: Trail }
 
 // Plays a route from power-on. If the game is won, it stops at that frame.
-pub simd fn replay(edition: Edition, inputs: Route) -> Replay {
-  claim result.ending.is_of(maze.cartridge(edition), inputs)
-  claim result == plain_replay(edition, inputs)
+pub simd fn replay(level: Level, inputs: Route) -> Replay {
+  claim result.ending.is_of(maze.cartridge(level), inputs)
+  claim result == plain_replay(level, inputs)
 
-  match edition {
-    :original => replay_on(edition, inputs, original)
-    :patched => replay_on(edition, inputs, patched)
+  if level.layout != layout.built_in { return replay_on(level, inputs, game_of(level)) }
+  match level.edition {
+    :original => replay_on(level, inputs, original)
+    :patched => replay_on(level, inputs, patched)
   }
 }
 
-// The edition is only there for the claims.
-inline fn replay_on(_edition: Edition, inputs: Route, game: Game) -> Replay {
-  proved require identical(game.cartridge, maze.cartridge(_edition))
+inline fn replay_on(level: Level, inputs: Route, game: Game) -> Replay {
+  proved require identical(game.cartridge, maze.cartridge(level))
   claim result.ending.is_of(game.cartridge, inputs)
   claim same as plain_replay
 
-  var state = machine.power_on(), trail = Trail.new()
+  var state = machine.power_on(), trail = Trail.new(level.layout)
   for frame, buttons in inputs {
     invariant state == played(game.cartridge, inputs[..frame]) and not state.has_won
 
@@ -79,8 +85,8 @@ inline fn replay_on(_edition: Edition, inputs: Route, game: Game) -> Replay {
   Replay { ending: Ending { state, frames: inputs.size }, trail }
 }
 
-fn plain_replay(edition: Edition, inputs: Route) -> Replay {
-  var trail = Trail.new()
-  ending = route.replay(maze.cartridge(edition), inputs, state => trail.follow(state))
+fn plain_replay(level: Level, inputs: Route) -> Replay {
+  var trail = Trail.new(level.layout)
+  ending = route.replay(maze.cartridge(level), inputs, state => trail.follow(state))
   Replay { ending, trail }
 }

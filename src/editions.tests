@@ -1,13 +1,24 @@
 import ./machine { Buttons }
+import ./maze { Edition }
+import ./samples { SmallCapacity, drawn_maze }
 
 // test/plain.stet tries the large archives, which take the plain search too long for a test.
 test "each edition's search finds what the plain one does" {
-  edition = each(Edition.all)
+  level = maze.built_in(each(Edition.all))
   capacity = each(1, 3)
-  expect explore(edition, capacity) == plain_explore(edition, capacity)
+  expect explore(level, capacity) == plain_explore(level, capacity)
 }
 
-test "a replay is the same as the plain one" (edition: Edition, holds: List<(Buttons, u8)>) {
+test "so does the search of any other maze" (edition: Edition, seed: u32, capacity: SmallCapacity) {
+  level = Level { layout: drawn_maze(seed, 6), edition }
+  expect explore(level, capacity) == plain_explore(level, capacity)
+}
+
+test "a replay is the same as the plain one" (
+  edition: Edition,
+  seed: u32,
+  holds: List<(Buttons, u8)>,
+) {
   var inputs: Route = []
   for (buttons, frames) in holds {
     // Most choices of buttons go nowhere, so each hold is followed by one in a single direction.
@@ -15,13 +26,15 @@ test "a replay is the same as the plain one" (edition: Edition, holds: List<(But
     inputs.grow_by(frames % 20, (buttons & 48) | (u8(1) << (buttons % 4)))
   }
 
-  expect replay(edition, inputs) == plain_replay(edition, inputs)
+  for level in [maze.built_in(edition), Level { layout: drawn_maze(seed, 12), edition }] {
+    expect replay(level, inputs) == plain_replay(level, inputs)
+  }
 }
 
 test "a route that's found wins on the plain console, and a replay stops there" {
-  edition = each(Edition.all)
-  best = explore(edition, 16).best else panic("an archive of 16 is enough to win")
-  ending = plain_replay(edition, best).ending
+  level = maze.built_in(each(Edition.all))
+  best = explore(level, 16).best else panic("an archive of 16 is enough to win")
+  ending = plain_replay(level, best).ending
   expect ending.state.has_won and ending.frames == best.size
-  expect replay(edition, best + [1, 2]) == plain_replay(edition, best)
+  expect replay(level, best + [1, 2]) == plain_replay(level, best)
 }

@@ -30,7 +30,7 @@ test "each lane plays as a console does" (seed: u32) {
 }
 
 test "each lane plays the maze as a console does" (edition: Edition, x: u8, y: u8, momentum: u8) {
-  cartridge = maze.cartridge(edition)
+  cartridge = maze.cartridge(maze.built_in(edition))
   var start = machine.power_on()
   start.memory[..4].copy_from([x % 160, y % 90, 8, momentum % 13])
   expect_same_frames(cartridge, Game.of(cartridge) else panic("the maze has no circuit"), start)

@@ -10,6 +10,9 @@ pub type Tile = (Int, Int)
 
 // The rows are all of one length, with wall all round them, one S and at least one G.
 pub type Layout { pub readonly rows: List<Text>, pub readonly start: Tile }
+  claim 0 <= @start.0 < max_side and 0 <= @start.1 < max_side
+
+pub fn Layout.width(self) -> Size { @rows[0].size }
 
 pub const built_in: Layout = parse(built_in_file) catch _ { panic("the built-in maze is bad") }
 

@@ -3,7 +3,7 @@ import cli
 import io
 import ./archive { Capacity }
 import ./editions
-import ./maze { Edition }
+import ./maze { Edition, Level }
 import ./route { wins_exactly }
 
 // Hunts for a fast route through a maze game on an invented console.
@@ -32,7 +32,10 @@ fn main() -> u8 {
   claim every show_search(_, _) returned code { result == code }
   claim every show_replay(_, _) returned code { result == code }
 
-  if simple_replay() is some((edition, inputs)) { return show_replay(edition, inputs) }
+  if simple_replay() is some((edition, inputs)) {
+    return show_replay(maze.built_in(edition), inputs)
+  }
+
   run_options()
 }
 
@@ -54,32 +57,33 @@ fn simple_replay() -> (Edition, route.Route)? {
 fn run_options() -> u8 {
   options = cli.read<Options>("speedrun") catch e { return cli.report(e) }
   edition: Edition = if options.patched { :patched } else { :original }
+  level = maze.built_in(edition)
   match options.command else :search(SearchOptions {}) {
-    :search(limits) => show_search(edition, limits.archive)
+    :search(limits) => show_search(level, limits.archive)
     :replay(holds) => {
       inputs = route.from_words(holds) catch e { return io.report(exit_bad_usage, "speedrun: {e}") }
-      show_replay(edition, inputs)
+      show_replay(level, inputs)
     }
   }
 }
 
-fn show_search(edition: Edition, capacity: Capacity) -> u8 {
-  claim before show_route(shown) { wins_exactly(maze.cartridge(edition), shown) }
+fn show_search(level: Level, capacity: Capacity) -> u8 {
+  claim before show_route(shown) { wins_exactly(maze.cartridge(level), shown) }
   claim before show_replay(replayed, inputs) {
-    replayed == edition and last show_route(shown) returned _ and shown == inputs
+    replayed == level and last show_route(shown) returned _ and shown == inputs
   }
 
   claim any editions.explore(searched, limit) returned findings {
-    searched == edition
+    searched == level
       and limit == capacity
       and if findings.best is some(best) {
-        result == exit_won and show_route(best) called and show_replay(edition, best) called
+        result == exit_won and show_route(best) called and show_replay(level, best) called
       } else {
         result == exit_not_won
       }
   }
 
-  findings = editions.explore(edition, capacity)
+  findings = editions.explore(level, capacity)
   effort = findings.effort
   Console.print(
     "Played {effort.frames.with_commas()} frames in {effort.branches.with_commas()} branches."
@@ -93,7 +97,7 @@ fn show_search(edition: Edition, capacity: Capacity) -> u8 {
   }
 
   show_route(best)
-  show_replay(edition, best)
+  show_replay(level, best)
 }
 
 fn show_route(best: route.Route) {
@@ -107,8 +111,8 @@ fn show_route(best: route.Route) {
   Console.print("")
 }
 
-fn show_replay(edition: Edition, inputs: route.Route) -> u8 {
-  spec cartridge = maze.cartridge(edition)
+fn show_replay(level: Level, inputs: route.Route) -> u8 {
+  spec cartridge = maze.cartridge(level)
   claim Console.print.calls.size == 1
   claim result == if route.played(cartridge, inputs).has_won { exit_won } else { exit_not_won }
 
@@ -126,7 +130,7 @@ fn show_replay(edition: Edition, inputs: route.Route) -> u8 {
       or text.contains("Not won after {inputs.size.with_noun("frame", "frames")}")
   }
 
-  played = editions.replay(edition, inputs)
+  played = editions.replay(level, inputs)
   ending = played.ending
   proof route.a_win_is_reported(ending, cartridge, inputs)
   path = played.trail.draw()

@@ -1,5 +1,6 @@
 // These tests run the real main on a simulated machine.
 import server/scenarios { CommandResult, run_command }
+import ./layout
 
 fn with_tool(scene: fn()) { scenarios.run(main, autostart: false, scene) }
 
@@ -45,7 +46,7 @@ test "a replay that wins gives its time and its slips, and ignores later holds" 
     holds = found_holds(archive)
     result = run_command("replay {holds}")
     expect result.exit_code == 0 and last_line(result) == verdict
-    expect result.stdout.lines()[..maze.layout.size].sum(line => line.count("**")) == walls
+    expect result.stdout.lines()[..layout.built_in.rows.size].sum(line => line.count("**")) == walls
     expect run_command("replay {holds} down:9 left:9") == result
     expect run_command("replay -- {holds} down:9 left:9") == result
   })

@@ -8,21 +8,22 @@
 // of up to a tile, but a lunge at top speed is 5 pixels, and from a wall's very edge it lands on
 // the other side.
 import ./assembler { Assembler }
-import ./layout as layouts { built_in }
+import ./layout { Layout }
 import ./machine { Address, Button, Cartridge, Instruction, Memory, page_size }
 
 pub const tile_pixels = 4
 const top_momentum = 12
 
-pub const layout: List<Text> = built_in.rows
-
 // A place in the maze, in pixels from the top left.
 pub data Position { x: Int, y: Int }
 
-pub const start = Position { x: 6, y: 6 }
-
 // In the patched edition, a lunge adds nothing at top speed.
 pub type Edition = original | patched
+
+// A maze, and the edition of the game that it's played in.
+pub data Level { layout: Layout, edition: Edition }
+
+pub fn built_in(edition: Edition) -> Level { Level { layout: layout.built_in, edition } }
 
 // What the cartridge keeps in memory.
 const player_x: Address = 0  // 0 until the first frame, since nobody can stand there
@@ -39,7 +40,8 @@ const landing_y: Address = 6
 const row_footprints: Address = 64
 const column_footprints: Address = 128
 
-// Each row of tiles is a page of data. A wall is 0, so all that's outside the maze is wall too.
+// Each row of tiles is a page of data. A wall is 0, so all that's outside the maze is wall too. In
+// the largest maze, a step past the border wraps around, and lands in the border on the other side.
 const wall: u8 = 0
 const floor: u8 = 1
 const goal: u8 = 2
@@ -49,17 +51,23 @@ pub fn position(memory: Memory) -> Position {
   Position { x: memory[player_x], y: memory[player_y] }
 }
 
-pub fn cartridge(edition: Edition) -> Cartridge {
+pub fn cartridge(level: Level) -> Cartridge {
   var program = Assembler.new()
-  place_player(edit program)
+  place_player(edit program, start_of(level.layout))
   build_momentum(edit program)
-  measure_step(edit program, edition)
+  measure_step(edit program, level.edition)
   find_landing(edit program)
   move_player(edit program)
-  program.finish(tile_pages())
+  program.finish(tile_pages(level.layout.rows))
 }
 
-fn place_player(edit program: Assembler) {
+// The player starts in the middle of the S.
+fn start_of(layout: Layout) -> Position {
+  (column, row) = layout.start
+  Position { x: column * tile_pixels + tile_pixels / 2, y: row * tile_pixels + tile_pixels / 2 }
+}
+
+fn place_player(edit program: Assembler, start: Position) {
   program.emit([:load(player_x)])
   program.if_zero((edit first_frame) => {
     first_frame.emit([:set(u8(start.x)), :store(player_x), :set(u8(start.y)), :store(player_y)])
@@ -125,9 +133,9 @@ fn read_landing_tile(edit program: Assembler) {
 
 fn minus(number: u8) -> Instruction { :add_number(0 -% number) }
 
-fn tile_pages() -> List<u8> {
-  var pages = List.filled(layout.size * page_size, wall)
-  for row, line in layout {
+fn tile_pages(rows: [Text]) -> List<u8> {
+  var pages = List.filled(rows.size * page_size, wall)
+  for row, line in rows {
     for column, symbol in line.bytes {
       pages[row * page_size + column] = match symbol {
         '#' => wall

@@ -1,6 +1,7 @@
-// Cartridges for the tests of several modules.
+// Cartridges and mazes for the tests of several modules.
 import random
 import ./assembler { Assembler }
+import ./layout { Layout }
 import ./machine { Cartridge, Instruction, code_size, page_size }
 
 pub fn cartridge_of(program: [Instruction], data: [u8] = []) -> Cartridge {
@@ -111,4 +112,22 @@ fn any_phrase(edit rng: random.Rng, stored_bits: u8) -> List<Instruction> {
     17 | 18 | 19 => [:load(address % 2), :add_number(0 -% (number % 4)), :jump_if_zero(0)]
     else => if rng.chance(0.5) { [:jump(0)] } else { [:jump_if_zero(0), :end_frame] }
   }
+}
+
+// A maze with scattered walls and one or two goals, which may be out of reach.
+pub fn drawn_maze(seed: u32, max_side: Size) -> Layout {
+  var rng = random.new(seed)
+  (width, height) = (rng.between(2, max_side - 2), rng.between(1, max_side - 2))
+  walls = rng.float() / 2.0
+  var tiles = List.filled_by(width * height, _ => if rng.chance(walls) { u8('#') } else { '.' })
+  tiles[..2].copy_from("SG")
+  if rng.chance(0.3) { tiles[tiles.size - 1] = 'G' }
+  rng.shuffle(edit tiles)
+  walled(tiles.chunks(width).map(row => row.utf8_lossy()))
+}
+
+// The maze that has these rows inside its border.
+pub fn walled(rows: [Text]) -> Layout {
+  edge = "#".repeat(rows[0].size + 2)
+  layout.parse("{edge}\n#{rows.join("#\n#")}#\n{edge}")
 }

@@ -13,7 +13,7 @@ fn main() {
   stride = Env.get("STRIDE")?.to_int() else 10
   for edition in Edition.all {
     // An archive that never fills acts like any larger one, so there's no case beyond this.
-    cartridge = maze.cartridge(edition)
+    cartridge = maze.cartridge(maze.built_in(edition))
     roomy = search.explore(cartridge, Int.max_value()).effort.most_archived + 1
     sizes = List
       .filled_by(roomy, at => Capacity(at + 1))
