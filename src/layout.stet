@@ -4,6 +4,7 @@ const min_side = 3
 const max_side = 64
 
 const symbols = ascii_set("#.SG")
+pub const file_bytes = ascii_set("#.SG\r\n")
 
 // A column and a row.
 pub type Tile = (Int, Int)

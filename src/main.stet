@@ -1,14 +1,16 @@
-// speedrun [--patched] [search [--archive N] | replay HOLD...]
+// speedrun [--patched] [--maze FILE] [search [--archive N] | replay HOLD...]
 import cli
 import io
 import ./archive { Capacity }
 import ./editions
+import ./layout { Layout }
 import ./maze { Edition, Level }
 import ./route { wins_exactly }
 
 // Hunts for a fast route through a maze game on an invented console.
 data Options {
-  patched: Bool,  // play the edition whose collision flaw is fixed
+  patched: Bool,    // play the edition whose collision flaw is fixed
+  maze: cli.File?,  // play this maze, whose lines are rows of #, ., S and G
   command: Command?,
 }
 
@@ -20,7 +22,7 @@ data SearchOptions {
   archive: Capacity = 1024,  // the most save states to hold at once
 }
 
-Options is cli.Cli { command as "COMMAND" }
+Options is cli.Cli { maze as "--maze FILE", command as "COMMAND" }
 SearchOptions is cli.Cli { archive as "--archive STATES" }
 
 const exit_won: u8 = 0
@@ -57,7 +59,16 @@ fn simple_replay() -> (Edition, route.Route)? {
 fn run_options() -> u8 {
   options = cli.read<Options>("speedrun") catch e { return cli.report(e) }
   edition: Edition = if options.patched { :patched } else { :original }
-  level = maze.built_in(edition)
+  var level = maze.built_in(edition)
+  if options.maze is some(file) {
+    level.layout = read_layout(file.path()) catch e {
+      return match e {
+        io.Error(error) => io.report(exit_bad_usage, "speedrun: {error}")
+        layout.BadMaze(fault) => io.report(exit_bad_usage, "speedrun: {file}: {fault}")
+      }
+    }
+  }
+
   match options.command else :search(SearchOptions {}) {
     :search(limits) => show_search(level, limits.archive)
     :replay(holds) => {
@@ -65,6 +76,17 @@ fn run_options() -> u8 {
       show_replay(level, inputs)
     }
   }
+}
+
+// Reading stops after a byte that no maze has, so a wrong file is refused however long it is.
+fn read_layout(path: Path) -> Layout {
+  var reader = io.reader(path), file = List<u8>()
+  while reader.next() is some(chunk) {
+    file.extend(chunk)
+    if not chunk.all(byte => layout.file_bytes.has(byte)) { break }
+  }
+
+  layout.parse(file)
 }
 
 fn show_search(level: Level, capacity: Capacity) -> u8 {

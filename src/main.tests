@@ -1,5 +1,5 @@
 // These tests run the real main on a simulated machine.
-import server/scenarios { CommandResult, run_command }
+import server/scenarios { CommandResult, run_command, write_file }
 import ./layout
 
 fn with_tool(scene: fn()) { scenarios.run(main, autostart: false, scene) }
@@ -91,5 +91,98 @@ test "a search that loses its way says so, and exits with 1" with scenarios {
     expect result.exit_code == 1
     expect result.stdout.lines()[1].ends_with("at most 1 at once.")
     expect last_line(result) == "Found no winning route. A larger --archive may help."
+  })
+}
+
+const winding_maze = """
+  ###############
+  #.#...#.......#
+  #.#.###.###.###
+  #.#.......#..G#
+  #.###########.#
+  #...#.......#.#
+  ###.#S#####.#.#
+  #.#...#.....#.#
+  #.#####.#####.#
+  #.............#
+  ###############
+
+  """
+
+test "a runner's own maze is searched" with scenarios {
+  with_tool(() => {
+    write_file("level.txt", winding_maze)
+    stdout = """
+      Played 361,446 frames in 96,896 branches.
+      Kept 379 states, at most 111 at once.
+
+      Best route, 42 frames:
+        up+a:2 right+a:1 right+a+b:6 right+b:2 down+a:3 left+a:2
+        left+a+b:4 down+a:4 right:1 right+a+b:8 up:1 up+a+b:8
+
+      ██████████████████████████████
+      ██  ██      ██              ██
+      ██  ██  ██████  ██████  ██████
+      ██  ██              ██    G ██
+      ██  ██████████████████████↑ ██
+      ██      ██→ → → → → → ↓ ██↑ ██
+      ██████  ██S ██████████↓ ██↑ ██
+      ██  ██      ██↓ ← ← ← ← ██↑ ██
+      ██  ██████████↓ ██████████↑ ██
+      ██            → → → → → → ↑ ██
+      ██████████████████████████████
+      Won in 42 frames, slipping through no walls.
+
+      """
+    expect run_command("--maze level.txt") == CommandResult { stdout }
+  })
+}
+
+test "a runner's own maze is replayed, wherever --maze is given" with scenarios {
+  with_tool(() => {
+    write_file("level.txt", "#######\r\n#G....#\r\n###.#.#\r\n#G..#S#\r\n#######")
+    holds = "up+a:4 left+a:4 down+a:4 left:9 up:3"
+    stdout = """
+      ██████████████
+      ██G   ↓ ← ← ██
+      ██████↓ ██↑ ██
+      ██G ← ← ██S ██
+      ██████████████
+      Won in 19 frames, slipping through no walls.
+
+      """
+    expect run_command("--maze level.txt replay {holds}") == CommandResult { stdout }
+    expect run_command("replay --maze level.txt {holds}") == CommandResult { stdout }
+    expect run_command("--patched replay {holds} --maze=level.txt") == CommandResult { stdout }
+  })
+}
+
+test "the built-in maze prints the same from a file" with scenarios {
+  with_tool(() => {
+    write_file("level.txt", layout.built_in.rows.join("\r\n"))
+    command = each("search --archive 16", "--patched replay down:8 right+b:9")
+    expect run_command("--maze level.txt {command}") == run_command(command)
+  })
+}
+
+test "a bad maze is refused, with its file and its fault" with scenarios {
+  with_tool(() => {
+    (file, fault) = each(
+      ("#####\n#S..#\n#..G.\n#####\n", "line 3: the border has to be all wall"),
+      ("####\n#Sé#\n####\n", "line 2: a row may only have the symbols #, ., S and G"),
+      ("###\n#S#\n###\n", "there's no G to win on"),
+      ("", "a maze has 3 to 64 rows, but this has 0"),
+    )
+
+    write_file("level.txt", file)
+    expect run_command("--maze level.txt {each("search", "replay up:1")}")
+      == CommandResult { exit_code: 2, stderr: "speedrun: level.txt: {fault}\n" }
+  })
+}
+
+test "a maze that can't be read is refused" with scenarios {
+  with_tool(() => {
+    expect run_command("--maze lost.txt")
+      == CommandResult { exit_code: 2, stderr: "speedrun: \"lost.txt\": no such file or folder\n" }
   })
 }
