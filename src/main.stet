@@ -114,7 +114,9 @@ fn show_search(level: Level, capacity: Capacity) -> u8 {
     "Kept {effort.kept.with_commas()} states, at most {effort.most_archived.with_commas()} at once."
   )
   best = findings.best else {
-    Console.print("Found no winning route. A larger --archive may help.")
+    was_full = effort.most_archived == capacity
+    advice = if was_full { "A larger --archive may help." } else { "Try solve." }
+    Console.print("Found no winning route. {advice}")
     return exit_not_won
   }
 
@@ -124,13 +126,18 @@ fn show_search(level: Level, capacity: Capacity) -> u8 {
 
 fn show_route(best: route.Route) {
   claim io.printed()
-    == "\nBest route, {best.size} frames:\n"
+    == "\n{heading("Best", best.size)}\n"
       + route.to_lines(best).flat_map(line => "  {line}\n".bytes)
       + "\n"
 
-  Console.print("\nBest route, {best.size} frames:")
+  Console.print("\n{heading("Best", best.size)}")
   for line in route.to_lines(best) { Console.print("  {line}") }
   Console.print("")
+}
+
+// `with_noun` would put commas in the number.
+fn heading(kind: Str, frames: Size) -> Text {
+  if frames == 1 { "{kind} route, 1 frame:" } else { "{kind} route, {frames} frames:" }
 }
 
 fn show_replay(level: Level, inputs: route.Route) -> u8 {

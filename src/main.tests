@@ -186,3 +186,34 @@ test "a maze that can't be read is refused" with scenarios {
       == CommandResult { exit_code: 2, stderr: "speedrun: \"lost.txt\": no such file or folder\n" }
   })
 }
+
+// Only a slip can win this.
+const walled_off_maze = "##############\n#S........#.G#\n##############\n"
+
+test "a search that fails suggests solve, unless its archive reached the limit" with scenarios {
+  with_tool(() => {
+    write_file("level.txt", walled_off_maze)
+    (limit, advice) = each(
+      ("", "Try solve."),
+      ("--archive 75", "Try solve."),
+      ("--archive 74", "A larger --archive may help."),
+    )
+
+    stdout = """
+      Played 96,960 frames in 25,856 branches.
+      Kept 100 states, at most 74 at once.
+      Found no winning route. {advice}
+
+      """
+    expect run_command("--patched --maze level.txt search {limit}")
+      == CommandResult { exit_code: 1, stdout }
+  })
+}
+
+test "a heading says 1 frame for one, and has no comma in its number" with scenarios {
+  with_tool(() => {
+    write_file("level.txt", "####\n#SG#\n####\n")
+    expect run_command("--maze level.txt").stdout.lines()[3] == "Best route, 1 frame:"
+    expect heading("Best", 1200) == "Best route, 1200 frames:"
+  })
+}
