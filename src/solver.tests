@@ -1,0 +1,90 @@
+import ./machine { Cartridge, State }
+import ./samples { SmallCapacity, game_of, race, small_game, tangled_game }
+
+fn answer_of(cartridge: Cartridge, capacity: Capacity) -> Answer {
+  solve(Game.of(cartridge) else panic("this game has no circuit"), capacity)
+}
+
+// Lists compare at the first place where they differ, so the least of these is the better route.
+fn tie_break(route: Route) -> List<(Int, u8)> {
+  route.map(buttons => (Int(buttons.count_ones()), buttons))
+}
+
+// A slow solver on the plain console. It tells states apart by all their memory, and compares
+// routes to settle ties, so the order in which it tries them doesn't matter. Returns none if the
+// game has more than `max_states`.
+fn plain_answer(cartridge: Cartridge, max_states: Size) -> Answer? {
+  var seen = Set<State>(), reached = Map<State, Route>()
+  reached[machine.power_on()] = []
+  while not reached.is_empty() {
+    seen.extend(reached.keys())
+    if seen.size > max_states { return none }
+    var next = Map<State, Route>()
+    for state, route in reached {
+      for bits in 0..64 {
+        after = state.after_frame(cartridge, Buttons(bits))
+        if seen.has(after) { continue }
+        longer = route + [Buttons(bits)]
+        if next.get(after) is some(other) and tie_break(other) < tie_break(longer) { continue }
+        next[after] = longer
+      }
+    }
+
+    wins = next.filter_map((state, route) => if state.has_won { some(copy route) } else { none })
+    if wins.min_by(tie_break) is some(best) { return :fastest(best) }
+    reached = next
+  }
+
+  :unwinnable
+}
+
+// The plain solver's answer comes with a roomy archive, and no other comes with a small one.
+fn expect_plain_answer(cartridge: Cartridge, answer: Answer, capacity: Capacity) {
+  expect answer_of(cartridge, Int.max_value()) == answer
+  crowded = answer_of(cartridge, capacity)
+  expect crowded == answer or crowded is :unfinished
+}
+
+test "it answers as the plain solver does in small games" (seed: u32, capacity: SmallCapacity) {
+  cartridge = small_game(seed)
+  answer = plain_answer(cartridge, 512) else panic("three counters of 3 bits have 512 states")
+  expect_plain_answer(cartridge, answer, capacity)
+}
+
+test "it answers as the plain solver does in tangled games" (seed: u32, capacity: SmallCapacity) {
+  cartridge = tangled_game(seed, 7)
+  if Game.of(cartridge) is not none and plain_answer(cartridge, 512) is some(answer) {
+    expect_plain_answer(cartridge, answer, capacity)
+  }
+}
+
+test "it keeps states in which no address shows a new value" {
+  expect answer_of(race(5), 100) == :fastest([1, 1, 1, 1, 1])
+}
+
+test "a tie goes to fewer buttons, and then to the lower sum" {
+  // These win with a sum of 3 to 6, and of 5 or 6.
+  expect answer_of(game_of([:read_buttons, :add_number(256 - 3), :mask(252)]), 1) == :fastest([4])
+  expect answer_of(game_of([:read_buttons, :add_number(256 - 5), :mask(254)]), 1) == :fastest([5])
+}
+
+test "a tie is settled at the first frame that differs" {
+  // This wins when the frames' sums add up to 71. So the first has to be at least 8.
+  game = game_of([:read_buttons, :add(0), :store(0), :add_number(256 - 71)])
+  expect answer_of(game, 100) == :fastest([8, 63])
+}
+
+test "a full archive still gives a win that's sure, and never a later one" {
+  // The first frame's 8 is the fourth state to be kept. With three, there's a win in three frames.
+  game = game_of([:read_buttons, :add(0), :store(0), :add_number(256 - 71)])
+  expect answer_of(game, 4) == :fastest([8, 63])
+  expect answer_of(game, each(1, 2, 3)) == :unfinished
+}
+
+test "a game is only unwinnable if every state fit in the archive" {
+  // There are 256 states. The most are waiting after the 21 first frames with one or two buttons
+  // have been branched from, when the sums up to 48 + 63 have been kept.
+  game = game_of([:read_buttons, :add(0), :store(0), :set(1)])
+  expect answer_of(game, 90) == :unwinnable
+  expect answer_of(game, each(1, 89)) == :unfinished
+}
