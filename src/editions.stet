@@ -10,6 +10,7 @@ import ./maze { Level }
 import ./route { Ending, Route, played, wins_exactly }
 import ./rules { History }
 import ./search { Findings }
+import ./solver { Answer }
 
 const original: Game = game_of(maze.built_in(:original))
 const patched: Game = game_of(maze.built_in(:patched))
@@ -51,6 +52,8 @@ simd fn explore_other(game: Game, capacity: Capacity) -> Findings {
 fn plain_explore(level: Level, capacity: Capacity) -> Findings {
   search.explore(maze.cartridge(level), capacity)
 }
+
+pub fn solve(level: Level, capacity: Capacity) -> Answer { solver.solve(game_of(level), capacity) }
 
 pub data Replay { ending: Ending, trail: Trail }
 

@@ -1,4 +1,4 @@
-// speedrun [--patched] [--maze FILE] [search [--archive N] | replay HOLD...]
+// speedrun [--patched] [--maze FILE] [search [--archive N] | solve [--archive N] | replay HOLD...]
 import cli
 import io
 import ./archive { Capacity }
@@ -16,14 +16,20 @@ data Options {
 
 type Command =
   | search(SearchOptions)      // look for a route, which is the default
+  | solve(SolveOptions)        // find the fastest route there is
   | replay(holds: List<Text>)  // play holds such as right+b:8 from power-on
 
 data SearchOptions {
   archive: Capacity = 1024,  // the most save states to hold at once
 }
 
+data SolveOptions {
+  archive: Capacity = 2_000_000,  // the most save states to hold at once
+}
+
 Options is cli.Cli { maze as "--maze FILE", command as "COMMAND" }
 SearchOptions is cli.Cli { archive as "--archive STATES" }
+SolveOptions is cli.Cli { archive as "--archive STATES" }
 
 const exit_won: u8 = 0
 const exit_not_won: u8 = 1
@@ -71,6 +77,7 @@ fn run_options() -> u8 {
 
   match options.command else :search(SearchOptions {}) {
     :search(limits) => show_search(level, limits.archive)
+    :solve(limits) => show_solve(level, limits.archive)
     :replay(holds) => {
       inputs = route.from_words(holds) catch e { return io.report(exit_bad_usage, "speedrun: {e}") }
       show_replay(level, inputs)
@@ -90,16 +97,16 @@ fn read_layout(path: Path) -> Layout {
 }
 
 fn show_search(level: Level, capacity: Capacity) -> u8 {
-  claim before show_route(shown) { wins_exactly(maze.cartridge(level), shown) }
+  claim before show_route(_, shown) { wins_exactly(maze.cartridge(level), shown) }
   claim before show_replay(replayed, inputs) {
-    replayed == level and last show_route(shown) returned _ and shown == inputs
+    replayed == level and last show_route(_, shown) returned _ and shown == inputs
   }
 
   claim any editions.explore(searched, limit) returned findings {
     searched == level
       and limit == capacity
       and if findings.best is some(best) {
-        result == exit_won and show_route(best) called and show_replay(level, best) called
+        result == exit_won and show_route(_, best) called and show_replay(level, best) called
       } else {
         result == exit_not_won
       }
@@ -120,17 +127,31 @@ fn show_search(level: Level, capacity: Capacity) -> u8 {
     return exit_not_won
   }
 
-  show_route(best)
+  Console.print("")
+  show_route("Best", best)
   show_replay(level, best)
 }
 
-fn show_route(best: route.Route) {
+fn show_solve(level: Level, capacity: Capacity) -> u8 {
+  match editions.solve(level, capacity) {
+    :fastest(best) => {
+      show_route("Fastest", best)
+      return show_replay(level, best)
+    }
+    :unwinnable => Console.print("No route wins.")
+    :unfinished => Console.print("Couldn't finish. Try a larger --archive.")
+  }
+
+  exit_not_won
+}
+
+fn show_route(kind: Str, best: route.Route) {
   claim io.printed()
-    == "\n{heading("Best", best.size)}\n"
+    == "{heading(kind, best.size)}\n"
       + route.to_lines(best).flat_map(line => "  {line}\n".bytes)
       + "\n"
 
-  Console.print("\n{heading("Best", best.size)}")
+  Console.print(heading(kind, best.size))
   for line in route.to_lines(best) { Console.print("  {line}") }
   Console.print("")
 }

@@ -175,7 +175,7 @@ test "a bad maze is refused, with its file and its fault" with scenarios {
     )
 
     write_file("level.txt", file)
-    expect run_command("--maze level.txt {each("search", "replay up:1")}")
+    expect run_command("--maze level.txt {each("search", "solve", "replay up:1")}")
       == CommandResult { exit_code: 2, stderr: "speedrun: level.txt: {fault}\n" }
   })
 }
@@ -215,5 +215,67 @@ test "a heading says 1 frame for one, and has no comma in its number" with scena
     write_file("level.txt", "####\n#SG#\n####\n")
     expect run_command("--maze level.txt").stdout.lines()[3] == "Best route, 1 frame:"
     expect heading("Best", 1200) == "Best route, 1200 frames:"
+  })
+}
+
+test "solve finds a shortcut that the search missed" with scenarios {
+  with_tool(() => {
+    write_file("level.txt", winding_maze)
+    stdout = """
+      Fastest route, 19 frames:
+        up:1 up+a:1 right:1 right+b:10 right+a+b:2 up+a:4
+
+      ██████████████████████████████
+      ██  ██      ██              ██
+      ██  ██  ██████  ██████  ██████
+      ██  ██              ██    G ██
+      ██  ██████████████████████↑ ██
+      ██      ██→ → → → → → → **↑ ██
+      ██████  ██S ██████████  ██  ██
+      ██  ██      ██          ██  ██
+      ██  ██████████  ██████████  ██
+      ██                          ██
+      ██████████████████████████████
+      Won in 19 frames, slipping through 1 wall (**).
+
+      """
+    expect run_command("--maze level.txt solve") == CommandResult { stdout }
+  })
+}
+
+test "solve slips into a walled-off goal, unless the flaw is patched" with scenarios {
+  with_tool(() => {
+    write_file("level.txt", walled_off_maze)
+    stdout = """
+      Fastest route, 14 frames:
+        right:1 right+b:2 right+a+b:10 right+b:1
+
+      ████████████████████████████
+      ██S → → → → → → → → **→ G ██
+      ████████████████████████████
+      Won in 14 frames, slipping through 1 wall (**).
+
+      """
+    expect run_command("solve --maze level.txt") == CommandResult { stdout }
+    expect run_command("--patched --maze level.txt solve")
+      == CommandResult { exit_code: 1, stdout: "No route wins.\n" }
+  })
+}
+
+test "solve says when its archive is too small to be sure" with scenarios {
+  with_tool(() => {
+    expect run_command("solve --archive {each(1, 100)}")
+      == CommandResult { exit_code: 1, stdout: "Couldn't finish. Try a larger --archive.\n" }
+    expect run_command("solve --archive 0").exit_code == 2
+    expect run_command("solve --help").stdout.contains("(2000000 by default)")
+  })
+}
+
+test "the smallest archive is enough to solve a maze in 1 frame" with scenarios {
+  with_tool(() => {
+    write_file("level.txt", "####\n#SG#\n####\n")
+    result = run_command("--maze level.txt solve --archive 1")
+    expect result.exit_code == 0
+      and result.stdout.starts_with("Fastest route, 1 frame:\n  right+a:1\n\n")
   })
 }

@@ -1,0 +1,42 @@
+#!/bin/sh
+# Solves the built-in maze in the built program, $PROGRAM.
+set -eu
+
+timeout 30 "$PROGRAM" solve > out
+diff - out <<'END'
+Fastest route, 108 frames:
+  down+a:4 right+a:1 right+a+b:5 down+a:3 left:1 left+a+b:5
+  down:1 down+a+b:4 right:1 right+a:2 down+a:3 left:1
+  down+a:1 left+a:2 down+a:3 right:1 down+a:1 right+a:2
+  down+a:3 left:1 left+a:2 down+a:1 down+a+b:8 right:1
+  right+b:1 right+a+b:17 right+b:4 right+a+b:2 up:1 up+b:11
+  up+a+b:3 right+a:1 right+a+b:5 up+a:1 up+a+b:5
+
+██████████████████████████████████████████████████████████████████████████████
+██S ██          ██              ██      ██  ██              ██              ██
+██↓ ██████████  ██  ██  ██████  ██  ██  ██  ██  ██████  ██  ██████  ██████  ██
+██→ → → → ↓ ██      ██  ██  ██      ██  ██  ██  ██  ██  ██          ██      ██
+██████████↓ ██  ██████  ██  ██████████  ██  ██  ██  ██  ██████████████  ██████
+██↓ ← ← ← ← ██      ██  ██  ██          ██      ██  ██    G ██      ██      ██
+██↓ ██████████████████  ██  ██  ██████████  ██████  ██████↑ ██  ██  ██████  ██
+██→ → ↓ ██          ██  ██  ██          ██  ██          ██↑ ██  ██      ██  ██
+██████↓ ██  ██████  ██  ██  ██████████  ██  ██  ██████████↑ ██████████  ██  ██
+██↓ ← ← ██  ██  ██  ██  ██          ██  ██      ██→ → → → ↑ ██          ██  ██
+██↓ ██████  ██  ██  ██  ██  ██  ██████  ██████  ██↑ ██████████  ██████████  ██
+██→ → ↓ ██  ██      ██  ██  ██      ██  ██  ██  ██↑     ██      ██          ██
+██████↓ ██  ██████  ██  ██████████  ██  ██  ██  ██**██  ██████  ██  ██████████
+██↓ ← ← ██      ██      ██      ██      ██      ██↑     ██      ██  ██      ██
+██↓ ██████████  ██████████  ██  ██  ██████████████↑ ██████  ██████  ██  ██  ██
+██↓ ██          ██      ██  ██  ██              ██↑ ██              ██  ██  ██
+██↓ ██  ██████████  ██  ██  ██  ██████████████  ██↑ ██  ██████████████  ██  ██
+██↓ ██              ██      ██      ██      ██  ██↑ ██                  ██  ██
+██↓ ██████████████████████████████  ██  ██████  ██↑ ██████████████████████  ██
+██→ → → → → → → → → → → → → → → → → **→ → → → → → ↑ ██                      ██
+██████████████████████████████████████████████████████████████████████████████
+Won in 108 frames, slipping through 2 walls (**).
+END
+
+# REVIEWS.md gives this time, from a model that was written apart from the program.
+timeout 30 "$PROGRAM" --patched solve > out
+grep -qx 'Fastest route, 293 frames:' out
+"$PROGRAM" --patched replay $(grep '^  [a-z]' out) | grep -qx 'Won in 293 frames, slipping through no walls\.'
