@@ -1,7 +1,8 @@
 import random
 import ./circuit
+import ./editions
 import ./machine { Buttons }
-import ./route
+import ./route { Route }
 import ./samples { drawn_maze, walled }
 
 fn symbol_at(layout: Layout, spot: Position) -> u8 {
@@ -125,4 +126,29 @@ fn expect_rules(level: Level, seed: u32) {
       if state.has_won { return }
     }
   }
+}
+
+// The fastest route by those rules, with no console. Buttons are tried in the order of ties.
+fn fastest_by_the_rules(level: Level) -> Route? {
+  choices = List.filled_by(64, bits => Buttons(bits)).sorted_by(bits => (bits.count_ones(), bits))
+  (column, row) = level.layout.start
+  var queue = Deque<(Player, Route)>(), seen = Set<Player>()
+  queue.push_back((Player { spot: Position { x: column * 4 + 2, y: row * 4 + 2 } }, []))
+  while queue.pop_front() is some((parent, inputs)) {
+    for buttons in choices {
+      var player = copy parent
+      player.move(level, buttons)
+      if symbol_at(level.layout, player.spot) == 'G' { return inputs + [buttons] }
+      player.run_frames = min(player.run_frames, 12)  // It's at top speed by then.
+      if seen.add(player) { queue.push_back((player, inputs + [buttons])) }
+    }
+  }
+
+  none
+}
+
+test "solve finds the fastest route that the game's rules allow" {
+  level = Level { layout: drawn_maze(u32(each(0..16)), 8), edition: each(Edition.all) }
+  expect editions.solve(level, 2_000_000)
+    == if fastest_by_the_rules(level) is some(best) { :fastest(best) } else { :unwinnable }
 }

@@ -3,12 +3,14 @@
 // It tries every choice of buttons for one frame from every state that the game can reach, breadth
 // first. So routes come up by their length, and then in the order that settles ties. The first to
 // reach a state is the best way there, and the first to win is the answer.
+import masks
 import ./archive { Capacity }
-import ./lanes { Game, lane_count }
+import ./lanes { Game }
 import ./machine { Buttons }
 import ./route { Route }
 import ./search { button_choices }
 import ./steps { Save, Step }
+import ./visits { Visits }
 
 pub type Answer = fastest(Route) | unwinnable | unfinished
 
@@ -19,8 +21,8 @@ type Link { parent: Size, buttons: Buttons }
 type Solver {
   capacity: Capacity,
   archive: Deque<Save> = Deque(),  // the latest states, which are still to be branched from
-  seen: Set<Save> = Set(),         // these are only looked up, and never restored
-  links: List<Link> = [],          // for each state after power-on
+  visits: Visits = Visits.new(),
+  links: List<Link> = [],  // for each state after power-on
   has_overflowed: Bool = false,
 }
   claim @archive.size <= @capacity
@@ -29,12 +31,12 @@ pub simd fn solve(game: Game, capacity: Capacity) -> Answer {
   var solver = Solver.new(capacity), parent: Size = 0
   while solver.archive.pop_front() is some(save) {
     step = Step.of(game, save)
-    for lane in 0..lane_count {
-      link = Link { parent, buttons: button_choices[lane] }
-      if step.has_won(lane) { return :fastest(solver.route(link)) }
-      solver.keep(step.save(lane), link)
+    if step.winners != 0 {
+      buttons = button_choices[masks.first_set_bit(step.winners)]
+      return :fastest(solver.route(Link { parent, buttons }))
     }
 
+    solver.keep_new(step, parent)
     parent += 1
   }
 
@@ -44,20 +46,22 @@ pub simd fn solve(game: Game, capacity: Capacity) -> Answer {
 fn Solver.new(capacity: Capacity) -> Solver {
   var solver = Solver { capacity }
   solver.archive.push_back(steps.power_on)
-  solver.seen.add(steps.power_on)
   solver
 }
 
 // Once a new state hasn't fit, none is kept after it. Those before it are on better routes than any
 // that was lost, so a win from one of them is still the answer.
-inline fn Solver.keep(edit self, save: Save, link: Link) {
-  if @has_overflowed or not @seen.add(save) { return }
-  if @archive.size == @capacity {
-    @has_overflowed = true
-  } else {
-    @archive.push_back(save)
-    @links.push(link)
+inline fn Solver.keep_new(edit self, step: Step, parent: Size) {
+  if @has_overflowed { return }
+  var new = @visits.record(step)
+  while new != 0 and @archive.size < @capacity {
+    lane = masks.first_set_bit(new)
+    new = masks.clear_first_set_bit(new)
+    @archive.push_back(step.save(lane))
+    @links.push(Link { parent, buttons: button_choices[lane] })
   }
+
+  @has_overflowed = new != 0
 }
 
 // The route from power-on that ends with this frame.

@@ -13,7 +13,7 @@ pub const power_on: Save = [0; max_cells]
 const lane_buttons: Row = row_of(lane => button_choices[lane])
 
 // Where each lane's buttons led.
-pub type Step { inputs: Cells, input_count: Size, winners: Lanes }
+pub type Step { inputs: Cells, input_count: Size, pub readonly winners: Lanes }
 
 pub inline fn Step.of(game: Game, parent: Save) -> Step {
   input_count = game.circuit.inputs.size
@@ -24,10 +24,18 @@ pub inline fn Step.of(game: Game, parent: Save) -> Step {
   Step { inputs, input_count, winners }
 }
 
-pub inline fn Step.has_won(self, lane: Lane) -> Bool { ((@winners >> lane) & 1) == 1 }
-
 pub inline fn Step.save(self, lane: Lane) -> Save {
   var save: Save = [0; max_cells]
   for at in 0..@input_count { save[at] = @inputs[at][lane] }
   save
+}
+
+// The lanes whose save isn't the one that they have in the other step.
+pub inline fn Step.lanes_unlike(self, other: Step) -> Lanes {
+  var unlike: Lanes = 0
+  for at in 0..@input_count {
+    unlike |= lanes_where(lane => @inputs[at][lane] != other.inputs[at][lane])
+  }
+
+  unlike
 }
