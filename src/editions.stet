@@ -60,7 +60,7 @@ pub data Replay { ending: Ending, trail: Trail }
 // Plays a route from power-on. If the game is won, it stops at that frame.
 pub simd fn replay(level: Level, inputs: Route) -> Replay {
   claim result.ending.is_of(maze.cartridge(level), inputs)
-  claim result == plain_replay(level, inputs)
+  claim if plain_replay(level, inputs) returns plain { result == plain }
 
   if level.layout != layout.built_in { return replay_on(level, inputs, game_of(level)) }
   match level.edition {

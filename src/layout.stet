@@ -11,6 +11,7 @@ pub type Tile = (Int, Int)
 
 // The rows are all of one length, with wall all round them, one S and at least one G.
 pub type Layout { pub readonly rows: List<Text>, pub readonly start: Tile }
+  claim min_side <= @rows.size <= max_side and every row in @rows { row.size <= max_side }
   claim 0 <= @start.0 < max_side and 0 <= @start.1 < max_side
 
 pub fn Layout.width(self) -> Size { @rows[0].size }
@@ -68,9 +69,12 @@ pub fn parse(file: [u8]) -> Layout {
   var rows = List<Text>(), start: Tile? = none, count = 0
   var rest = file
   while not rest.is_empty() {
-    (row, after) = first_line(rest)
+    invariant count >= 0 and rows.size == min(count, max_side)
+
+    (line, after) = first_line(rest)
     rest = after
     count += 1
+    row = line.utf8() else fail BadMaze.row(count, :symbol)
     width = rows.first()?.size else row.size
     is_edge = count == 1 or rest.is_empty()
     if fault_of(row, width, is_edge, has_start: start is not none) is some(fault) {
@@ -78,7 +82,7 @@ pub fn parse(file: [u8]) -> Layout {
     }
 
     if row.find('S') is some(column) { start = (column, count - 1) }
-    if count <= max_side { rows.push(row.utf8_lossy()) }
+    if count <= max_side { rows.push(row) }
   }
 
   if not (min_side <= count <= max_side) { fail BadMaze.row_count(count) }
