@@ -53,7 +53,12 @@ fn plain_explore(level: Level, capacity: Capacity) -> Findings {
   search.explore(maze.cartridge(level), capacity)
 }
 
-pub fn solve(level: Level, capacity: Capacity) -> Answer { solver.solve(game_of(level), capacity) }
+pub fn solve(level: Level, capacity: Capacity) -> Answer {
+  // No inputs win sooner than its route, and it only says that none win if that's so.
+  claim result.is_right(maze.cartridge(level))
+
+  solver.solve(game_of(level), capacity)
+}
 
 pub data Replay { ending: Ending, trail: Trail }
 

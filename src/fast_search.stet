@@ -10,8 +10,8 @@ import ./archive { Capacity }
 import ./circuit { Circuit, Store, max_cells, max_stores }
 import ./fans { Fan, Fans, Hold, SaveNumber }
 import ./lanes {
-  Cells, Game, Lane, Lanes, Row, Wires, has_cells, has_wires, holds, lane_count, lanes_where,
-  row_of,
+  Cells, Game, Lane, Lanes, Row, Wires, buttons_in, has_cells, has_wires, holds, lane_buttons,
+  lane_count, lane_of, lanes_where, row_of,
 }
 import ./machine { Address, Buttons, Memory, State, memory_size }
 import ./route { Route, after_hold, played, wins_exactly, with_hold }
@@ -19,12 +19,9 @@ import ./rules {
   History, are_rightly_kept, has_no_faster_win, has_nothing_new, is_branch_of, is_shown,
   shows_something_new, wins_within,
 }
-import ./search { Effort, Findings, button_choices, hold_lengths, longest_hold }
+import ./search { Effort, Findings, hold_lengths, longest_hold }
 import ./sieve { Sieve }
 import ./wiring { Frame }
-
-// Lanes are in the order that the plain search tries the buttons.
-const lane_buttons: Row = row_of(lane => button_choices[lane])
 
 // Each hold is twice the one before, so it adds at most this many frames.
 const longest_stretch = longest_hold / 2

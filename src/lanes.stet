@@ -5,6 +5,7 @@
 import masks { Lane64 }
 import ./circuit { Cell, Circuit, Test, data_at, max_cells, max_gates }
 import ./machine { Buttons, Cartridge, Memory, State, data_byte, page_size }
+import ./search { button_choices }
 import ./wiring { Frame, plays, same_data }
 
 pub const lane_count = 64
@@ -20,6 +21,20 @@ pub type Lanes = u64
 // A row for each of a circuit's inputs or outputs, and for each of its gates.
 pub type Cells = [Row; max_cells]
 pub type Wires = [Row; max_gates]
+
+// Lanes are in the order that the plain search tries the buttons, which also settles the solver's
+// ties.
+pub const lane_buttons: Row = row_of(lane => button_choices[lane])
+
+pub spec fn buttons_in(lane: Lane) -> Buttons { Buttons(lane_buttons[lane]) }
+
+pub spec fn lane_of(buttons: Buttons) -> Lane {
+  opaque
+
+  claim buttons_in(result) == buttons
+
+  lane_buttons.find(buttons) else 0
+}
 
 pub inline fn row_of(byte: fn(Lane) -> u8) -> Row {
   claim every lane in 0..lane_count { result[lane] == byte(lane) }

@@ -6,6 +6,7 @@ import ./editions
 import ./layout { Layout }
 import ./maze { Edition, Level }
 import ./route { wins_exactly }
+import ./rules { is_fastest, is_unwinnable, wins_ties }
 
 // Hunts for a fast route through a maze game on an invented console.
 data Options {
@@ -36,8 +37,9 @@ const exit_not_won: u8 = 1
 const exit_bad_usage: u8 = 2
 
 fn main() -> u8 {
-  // However the command line is read, the exit code is the search's or the replay's.
+  // However the command line is read, the exit code is the command's own.
   claim every show_search(_, _) returned code { result == code }
+  claim every show_solve(_, _) returned code { result == code }
   claim every show_replay(_, _) returned code { result == code }
 
   if simple_replay() is some((edition, inputs)) {
@@ -133,6 +135,23 @@ fn show_search(level: Level, capacity: Capacity) -> u8 {
 }
 
 fn show_solve(level: Level, capacity: Capacity) -> u8 {
+  spec cartridge = maze.cartridge(level)
+  claim before show_route(_, shown) { is_fastest(cartridge, shown) and wins_ties(cartridge, shown) }
+  claim before show_replay(replayed, inputs) {
+    replayed == level and last show_route(_, shown) returned _ and shown == inputs
+  }
+
+  claim any editions.solve(solved, limit) returned answer {
+    solved == level and limit == capacity and match answer {
+      :fastest(best) =>
+        result == exit_won and show_route(_, best) called and show_replay(level, best) called
+      :unwinnable =>
+        result == exit_not_won and io.printed() == "No route wins.\n" and is_unwinnable(cartridge)
+      :unfinished =>
+        result == exit_not_won and io.printed() == "Couldn't finish. Try a larger --archive.\n"
+    }
+  }
+
   match editions.solve(level, capacity) {
     :fastest(best) => {
       show_route("Fastest", best)

@@ -1,7 +1,8 @@
-// What a search owes its user, for claims to use. It's all said of the plain console and of routes
-// from power-on, with no word of how states are stored. Nothing here is compiled.
+// What the search and the solver owe their user, for claims to use. It's all said of the plain
+// console and of routes from power-on, with no word of how states are stored. Nothing here is
+// compiled.
 import ./machine { Address, Buttons, Cartridge }
-import ./route { Route, after_hold, played, with_hold }
+import ./route { Route, after_hold, played, wins_exactly, with_hold }
 import ./search { Findings, hold_lengths }
 
 // One of the routes leaves this value at this address.
@@ -100,4 +101,34 @@ pub spec fn History.accounts_for(
         }
       }
     }
+}
+
+// The route wins in its last frame, and no inputs win sooner.
+pub spec fn is_fastest(cartridge: Cartridge, best: [Buttons]) -> Bool {
+  wins_exactly(cartridge, best) and every other: Route {
+    if played(cartridge, other).has_won { other.size >= best.size }
+  }
+}
+
+pub spec fn is_unwinnable(cartridge: Cartridge) -> Bool {
+  every route: Route { not played(cartridge, route).has_won }
+}
+
+// Fewer buttons go first, and then the lower sum.
+pub spec fn goes_first(buttons: Buttons, other: Buttons) -> Bool {
+  buttons.count_ones() < other.count_ones()
+    or (buttons.count_ones() == other.count_ones() and buttons < other)
+}
+
+// At the first frame where they differ, the route's buttons go first.
+pub spec fn wins_tie(route: [Buttons], other: [Buttons]) -> Bool {
+  route.size == other.size and every at in 0..route.size {
+    if route[..at] == other[..at] and route[at] != other[at] { goes_first(route[at], other[at]) }
+  }
+}
+
+pub spec fn wins_ties(cartridge: Cartridge, best: [Buttons]) -> Bool {
+  every other: Route {
+    if played(cartridge, other).has_won and other.size == best.size { wins_tie(best, other) }
+  }
 }

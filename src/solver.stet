@@ -3,16 +3,26 @@
 // It tries every choice of buttons for one frame from every state that the game can reach, breadth
 // first. So routes come up by their length, and then in the order that settles ties. The first to
 // reach a state is the best way there, and the first to win is the answer.
+part proofs/solver
+
 import masks
 import ./archive { Capacity }
-import ./lanes { Game }
-import ./machine { Buttons }
-import ./route { Route }
-import ./search { button_choices }
-import ./steps { Save, Step }
-import ./visits { Visits }
+import ./lanes { Game, Lane, Lanes, buttons_in, lane_buttons, lane_count, lane_of }
+import ./machine { Buttons, Cartridge, State }
+import ./route { Route, played }
+import ./rules { goes_first, is_fastest, is_unwinnable, wins_tie, wins_ties }
+import ./steps { Save, Step, is_save_of }
+import ./visits { Visits, is_among }
 
 pub type Answer = fastest(Route) | unwinnable | unfinished
+
+pub spec fn Answer.is_right(self, cartridge: Cartridge) -> Bool {
+  match self {
+    :fastest(best) => is_fastest(cartridge, best) and wins_ties(cartridge, best)
+    :unwinnable => is_unwinnable(cartridge)
+    :unfinished => true
+  }
+}
 
 // The last frame of a route, and the number of the state that it started from.
 type Link { parent: Size, buttons: Buttons }
@@ -24,22 +34,30 @@ type Solver {
   visits: Visits = Visits.new(),
   links: List<Link> = [],  // for each state after power-on
   has_overflowed: Bool = false,
+  routes: ProofOnly<List<Route>> = proof_only([[]]),  // by number
 }
   claim @archive.size <= @capacity
+  claim are_linked(@links, @routes)
 
 pub simd fn solve(game: Game, capacity: Capacity) -> Answer {
+  claim result.is_right(game.cartridge)
+
   var solver = Solver.new(capacity), parent: Size = 0
   while solver.archive.pop_front() is some(save) {
+    invariant solver.is_sound(game, parent) and solver.has_saves_from(game, parent)
+
     step = Step.of(game, save)
     if step.winners != 0 {
-      buttons = button_choices[masks.first_set_bit(step.winners)]
+      buttons = Buttons(lane_buttons[masks.first_set_bit(step.winners)])
+      proof first_win_is_best(solver, game, parent, buttons)
       return :fastest(solver.route(Link { parent, buttons }))
     }
 
-    solver.keep_new(step, parent)
+    solver.keep_new(game, step, parent)
     parent += 1
   }
 
+  proof if not solver.has_overflowed { nothing_wins(solver, game) }
   if solver.has_overflowed { :unfinished } else { :unwinnable }
 }
 
@@ -51,23 +69,79 @@ fn Solver.new(capacity: Capacity) -> Solver {
 
 // Once a new state hasn't fit, none is kept after it. Those before it are on better routes than any
 // that was lost, so a win from one of them is still the answer.
-inline fn Solver.keep_new(edit self, step: Step, parent: Size) {
+inline fn Solver.keep_new(edit self, _game: Game, step: Step, parent: Size) {
+  spec route = (old @routes)[parent]
+  proved require parent < @routes.size
+    and @is_sound(_game, parent)
+    and @has_saves_from(_game, parent + 1)
+  proved require step.is_from(_game, played(_game.cartridge, route)) and step.winners == 0
+  claim @is_sound(_game, parent + 1) and @has_saves_from(_game, parent + 1)
+  claim if @has_overflowed { old @has_overflowed or @archive.size == @capacity }
+
+  prove every lane: Lane {
+    is_save_of(step.save(lane), _game, played(_game.cartridge, child(route, lane)))
+  }
+
+  prove every lane: Lane {
+    rank(child(route, lane)) == rank(route) * lane_count + 1 + lane
+  } by {
+    child_rank(route, lane)
+  }
+
+  prove every lane: Lane { are_before(@routes, child(route, lane)) }
   if @has_overflowed { return }
   var new = @visits.record(step)
+  spec all_new = new
   while new != 0 and @archive.size < @capacity {
+    invariant (old @routes).is_prefix_of(@routes) and are_linked(@links, @routes)
+    invariant @archive.size <= @capacity
+    invariant are_saves(@archive.items(), _game, @routes, parent + 1)
+    invariant are_in_order(@routes, parent + 1)
+    invariant every lane: Lane {
+      if has_bit(new, lane) { are_before(@routes, child(route, lane)) }
+    }
+
+    invariant every lane: Lane {
+      if has_bit(all_new, lane) and not has_bit(new, lane) { @routes.has(child(route, lane)) }
+    }
+
     lane = masks.first_set_bit(new)
     new = masks.clear_first_set_bit(new)
     @archive.push_back(step.save(lane))
-    @links.push(Link { parent, buttons: button_choices[lane] })
+    @links.push(Link { parent, buttons: Buttons(lane_buttons[lane]) })
+    @routes = proof_only(@routes + [child(route, lane)])
   }
 
   @has_overflowed = new != 0
+  prove every lane: Lane {
+    is_settled(_game, @routes, @has_overflowed, child(route, lane))
+  } by {
+    if (old @visits).has(step.save(lane)) {
+      seen_is_covered(_game, old @routes, @routes, step.save(lane), child(route, lane))
+    } else {
+      new_is_settled(_game, @routes, route, step, all_new, new, lane)
+    }
+  }
+
+  prove every save: Save {
+    if new == 0 and @visits.has(save) { is_kept(_game, @routes, save) }
+  } by {
+    visited_is_kept(_game, old @routes, @routes, route, step, all_new, save)
+  }
+
+  proof stays_settled(_game, old @routes, @routes, @has_overflowed, parent)
 }
 
 // The route from power-on that ends with this frame.
 fn Solver.route(self, last: Link) -> Route {
+  proved require last.parent < @routes.size
+  claim result == @routes[last.parent] + [last.buttons]
+
   var route: Route = [last.buttons], number = last.parent
   while number > 0 {
+    invariant number < @routes.size
+    invariant @routes[number] + route.reversed() == @routes[last.parent] + [last.buttons]
+
     link = @links[number - 1]
     route.push(link.buttons)
     number = link.parent

@@ -1,21 +1,63 @@
 // Remembers which states the solver has seen. They can be looked up, but never restored.
 import masks
-import ./lanes { Lanes }
+import ./lanes { Lane, Lanes }
 import ./steps { Save, Step }
 
 // Two steps that agree in their first lane mostly agree in the others. So a step is first compared
 // with the latest such one, and only the lanes that differ are looked up in the far larger set.
 pub type Visits { seen: Set<Save>, latest_steps: Map<Save, Step> = Map() }
+  claim every _, step in @latest_steps {
+    every lane: Lane { @seen.has(step.save(lane)) }
+  }
+
+pub spec fn Visits.has(self, save: Save) -> Bool { @seen.has(save) }
+
+// One of these lanes, up to the last, has the save.
+pub spec fn is_among(save: Save, step: Step, lanes: Lanes, last: Int) -> Bool {
+  any lane: Lane {
+    lane <= last and has_bit(lanes, lane) and step.save(lane) == save
+  }
+}
 
 // It starts with the state at power-on.
-pub fn Visits.new() -> Visits { Visits { seen: Set.of([steps.power_on]) } }
+pub fn Visits.new() -> Visits {
+  claim every save: Save { result.has(save) == (save == steps.power_on) }
+
+  Visits { seen: Set.of([steps.power_on]) }
+}
 
 // Records each lane's state in turn, and returns the lanes whose states were new.
 pub inline fn Visits.record(edit self, step: Step) -> Lanes {
+  claim every lane: Lane {
+    (old self).has(step.save(lane)) or is_among(step.save(lane), step, result, lane)
+  }
+
+  claim every save: Save {
+    if @has(save) {
+      (old self).has(save) or is_among(save, step, result, lanes.lane_count)
+    }
+  }
+
   first = step.save(0)
   var suspects = Lanes.max_value(), new: Lanes = 0
   if @latest_steps.get(first) is some(latest) { suspects = step.lanes_unlike(latest) }
   while suspects != 0 {
+    invariant every lane: Lane {
+      has_bit(suspects, lane)
+        or (@seen.has(step.save(lane))
+          and ((old @seen).has(step.save(lane)) or is_among(step.save(lane), step, new, lane)))
+    }
+
+    invariant every save: Save {
+      if @seen.has(save) {
+        (old @seen).has(save) or is_among(save, step, new, masks.first_set_bit(suspects))
+      }
+    }
+
+    invariant every save: Save {
+      if (old @seen).has(save) { @seen.has(save) }
+    }
+
     lane = masks.first_set_bit(suspects)
     suspects = masks.clear_first_set_bit(suspects)
     if @seen.add(step.save(lane)) { new |= Lanes(1) << lane }

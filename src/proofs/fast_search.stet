@@ -1,8 +1,6 @@
 // Why the fast search is right. It's all said of whole consoles, which the search never holds.
 part of fast_search
 
-spec fn buttons_in(lane: Lane) -> Buttons { Buttons(lane_buttons[lane]) }
-
 // The console that a lane stands for, once it has held its buttons for some frames after a route.
 spec fn console(game: Game, route: [Buttons], lane: Lane, held: Int) -> State {
   after_hold(game.cartridge, route, buttons_in(lane), held)
@@ -337,14 +335,6 @@ spec fn Robot.reports(self, findings: Findings) -> Bool {
     } else {
       findings.best is none
     }
-}
-
-spec fn lane_of(buttons: Buttons) -> Lane {
-  opaque
-
-  claim buttons_in(result) == buttons
-
-  lane_buttons.find(buttons) else 0
 }
 
 proof fn finished(robot: Robot, game: Game, first_numbers: [Size], frame: Int, findings: Findings) {
