@@ -177,6 +177,8 @@ fn show_route(kind: Str, best: route.Route) {
 
 // `with_noun` would put commas in the number.
 fn heading(kind: Str, frames: Size) -> Text {
+  claim result.starts_with("{kind} route, {frames} frame")
+
   if frames == 1 { "{kind} route, 1 frame:" } else { "{kind} route, {frames} frames:" }
 }
 
