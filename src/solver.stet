@@ -68,7 +68,7 @@ fn Solver.new(capacity: Capacity) -> Solver {
 }
 
 // Once a new state hasn't fit, none is kept after it. Those before it are on better routes than any
-// that was lost, so a win from one of them is still the answer.
+// that was lost, so a win from one of them is still the answer. The game is only for the claims.
 inline fn Solver.keep_new(edit self, _game: Game, step: Step, parent: Size) {
   spec route = (old @routes)[parent]
   proved require parent < @routes.size
@@ -94,13 +94,13 @@ inline fn Solver.keep_new(edit self, _game: Game, step: Step, parent: Size) {
   spec all_new = new
   while new != 0 and @archive.size < @capacity {
     invariant (old @routes).is_prefix_of(@routes) and are_linked(@links, @routes)
-    invariant @archive.size <= @capacity
     invariant are_saves(@archive.items(), _game, @routes, parent + 1)
     invariant are_in_order(@routes, parent + 1)
     invariant every lane: Lane {
       if has_bit(new, lane) { are_before(@routes, child(route, lane)) }
     }
 
+    // Each new lane that's done was kept.
     invariant every lane: Lane {
       if has_bit(all_new, lane) and not has_bit(new, lane) { @routes.has(child(route, lane)) }
     }
@@ -139,7 +139,6 @@ fn Solver.route(self, last: Link) -> Route {
 
   var route: Route = [last.buttons], number = last.parent
   while number > 0 {
-    invariant number < @routes.size
     invariant @routes[number] + route.reversed() == @routes[last.parent] + [last.buttons]
 
     link = @links[number - 1]

@@ -166,13 +166,11 @@ proof fn new_is_settled(
     }
   } by {
     child_rank(route, first)
-    child_rank(route, lane)
     prove are_alike(
       game,
       played(game.cartridge, child(route, first)),
       played(game.cartridge, child(route, lane)),
     )
-    cases has_bit(lost, first)
   }
 }
 
@@ -201,10 +199,7 @@ proof fn same_wires(game: Game, first: State, second: State, buttons: Buttons, c
     game.frame(first, buttons).on(wire) == game.frame(second, buttons).on(wire)
   }
 
-  if count > 0 {
-    same_wires(game, first, second, buttons, count - 1)
-    prove game.frame(first, buttons).on(count - 1) == game.frame(second, buttons).on(count - 1)
-  }
+  if count > 0 { same_wires(game, first, second, buttons, count - 1) }
 }
 
 proof fn same_future(game: Game, first: State, second: State, buttons: Buttons) {
@@ -215,8 +210,6 @@ proof fn same_future(game: Game, first: State, second: State, buttons: Buttons) 
   claim are_alike(game, after_first, second.after_frame(game.cartridge, buttons))
 
   same_wires(game, first, second, buttons, game.circuit.gates.size)
-  lanes.frame_is_right(game, first, buttons)
-  lanes.frame_is_right(game, second, buttons)
 }
 
 // Every route is settled if it ranks before the next branch, or if every state has been tried.
@@ -237,20 +230,16 @@ proof fn is_not_missed(solver: Solver, game: Game, next: Int, route: [Buttons]) 
   if route.last() is some(last) {
     start = route[..route.size - 1]
     is_not_missed(solver, game, next, start)
-    prove is_covered(game, kept, start)
     prove every number, other in kept {
       if rank(other) <= rank(start)
           and are_alike(game, played(game.cartridge, other), played(game.cartridge, start)) {
         is_settled(game, kept, solver.has_overflowed, route)
       }
     } by {
-      prove number < next
+      prove number < next  // The route that covers the start has been branched from.
       prove is_settled(game, kept, solver.has_overflowed, child(other, lane_of(last)))
-      child_rank(other, lane_of(last))
       same_future(game, played(game.cartridge, other), played(game.cartridge, start), last)
     }
-  } else {
-    prove kept[0] == route
   }
 }
 
