@@ -45,6 +45,7 @@ pub simd fn solve(game: Game, capacity: Capacity) -> Answer {
   var solver = Solver.new(capacity), parent: Size = 0
   while solver.archive.pop_front() is some(save) {
     invariant solver.is_sound(game, parent) and solver.has_saves_from(game, parent)
+    invariant solver.archive.size <= solver.capacity == capacity  // The limit is the caller's.
 
     step = Step.of(game, save)
     if step.winners != 0 {
