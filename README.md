@@ -1,15 +1,17 @@
 # speedrun
 
-A robot that hunts for shortcuts in a console game, knowing only the console's buttons, its memory and a signal that the game is won. It plays about 1.2 million frames, which takes about half a millisecond, and then prints its best route and draws the path.
+A robot that hunts for shortcuts in a console game, knowing only the console's buttons, its memory and a signal that the game is won. It plays about 1.2 million frames, which takes about half a millisecond, and then prints its best route and draws the path. It can also find the fastest route there is, and play a maze of your own.
 
     stet build -o tmp/speedrun
     tmp/speedrun                                     # search
     tmp/speedrun --patched                           # the same, with the game's flaw fixed
     tmp/speedrun search --archive 64                 # hold at most 64 save states, and not 1,024
+    tmp/speedrun solve                               # find the fastest route there is
+    tmp/speedrun --maze level.txt solve              # any command can play your own maze
     tmp/speedrun replay down:8 right+b:10            # play your own route from power-on
     tmp/speedrun replay $(tmp/speedrun | grep '^ ')  # play the robot's
 
-It exits with 0 if the game was won, 1 if it wasn't, and 2 for a bad command line. `right+b:10` holds right and B for 10 frames, and `wait:2` holds nothing for 2.
+It exits with 0 if the game was won, 1 if it wasn't, and 2 for a bad command line or maze file. `right+b:10` holds right and B for 10 frames, and `wait:2` holds nothing for 2.
 
 ```text
 Played 1,223,864 frames in 337,856 branches.
@@ -54,47 +56,79 @@ The maze cartridge (src/maze.stet) is built by calls to a small assembler. Tiles
 
 The flaw is that the game only looks for a wall where a step lands, so a 5-pixel step from a wall's very edge goes through it. With that patched, the robot needs 294 frames.
 
+## Your own maze
+`--maze FILE` works with every command and both editions. Each line is a row of `#` (wall), `.` (floor), `S` and `G`, and ends in LF or CRLF, though the last needn't end.
+
+    ##############
+    #S........#.G#
+    ##############
+
+There are 3 to 64 rows, all of one length from 3 to 64. The whole border is wall, and there's exactly one `S` and at least one `G`. Landing on any `G` wins, and jumping over one doesn't. Any other file is refused, with its name, its fault and the line of its first bad row.
+
 ## The search
 The robot restores each save, and holds each of the 64 choices of buttons for 8, 4, 2 and 1 frames. It saves the result only if some address shows a value that was never seen there before. Branches are tried in order of the frame at which they end, so each value is credited to the quickest branch that shows it. A save is dropped once all of its branches have been tried, or when it's the oldest in a full archive. The search ends when no branch is left that could win sooner. Its route needn't be the fastest possible.
 
-A small archive can give a much slower route, or none, and a slightly larger one isn't always better. Any size from 71 up finds the 116 frames.
+A small archive can give a much slower route, or none, and a slightly larger one isn't always better. In the built-in maze, any size from 71 up finds the 116 frames. In other mazes the search may be far from the fastest route, or find none. If it finds none and its archive never reached the limit, it suggests `solve`.
+
+## Solve
+`solve` (src/solver.stet) tries every choice of buttons in every frame, breadth first, and keeps each state that it hasn't seen. Two states count as one if they agree on all the memory that a later frame can depend on. It finds 108 frames in the built-in maze, or 293 with the flaw patched.
+
+Equally fast routes are compared at the first frame where they differ. Fewer buttons go first, and then the lower sum, with up 1, down 2, left 4, right 8, a 16 and b 32.
+
+If the game can't be won, it prints "No route wins." If its archive is too small for it to be sure, it prints "Couldn't finish. Try a larger --archive." Both exit with 1. The limit is 2,000,000 unless `--archive` sets it, and counts the saves that are still to be branched from. The record of which states were seen isn't counted, and is most of the memory.
+
+The built-in maze takes 0.4 s. An open room of 64 by 64 with its goal sealed off has 12.6 million states, of which about 410,000 are in the archive at once. That takes 20 s and 600 MB with AVX-512.
 
 ## How it's made fast
 src/search.stet is the search written plainly. The command runs src/fast_search.stet, which finds the same route with the same counts.
 
 - As the program is built, each edition's cartridge is translated into a circuit with no jumps (src/circuit.stet), which is compiled into straight code. The search itself still knows nothing about the game, and runs afresh each time.
+- Any other maze is translated as the program runs, and its gates are then interpreted, which is slower. `solve` always works that way.
 - A save's 64 choices of buttons are played at once, in the lanes of a vector (src/lanes.stet). Each hold goes on from where the shorter one stopped, and the frames that are reported count each branch in full.
 - A save holds only the bytes that a later frame can depend on, which are four in the maze (src/fans.stet). Only what a branch wrote is looked up for new values, for all lanes together (src/sieve.stet).
 
-A cartridge has a circuit only if its code has no loops, its indexed stores stay clear of the addresses that it names, and it's within the sizes in src/circuit.stet. If an edit to the maze breaks that, the build fails.
+A cartridge has a circuit only if its code has no loops, its indexed stores stay clear of the addresses that it names, and it's within the sizes in src/circuit.stet. If an edit to the maze's code breaks that, the build fails.
 
-Running 34 searches and their 34 replays takes 24 ms with AVX-512, of which starting the 68 processes is 9. With only AVX2 it takes about 60 ms, and the plain search takes 6 to 7 s. The compiler decides whether to make the AVX-512 version, so after changing the search, see that `stet build -v` still lists it.
+A whole run of the default search takes about 2 ms with AVX-512, of which starting the process is about half. The search is about three times as slow with only AVX2, and the plain search is hundreds of times as slow. The compiler decides whether to make the AVX-512 version, so after changing the search, see that `stet build -v` still lists it.
 
 ## What's proved
-These are proved of the search and the replay that the command runs, for both editions and any archive size. "The console" is the plain one in src/machine.stet, which the proofs take as the definition. The main claims are in src/editions.stet and src/main.stet, and src/rules.stet has the terms that they use.
+These are proved of the code that the command runs, for any maze, both editions and any archive size. "The console" is the plain one in src/machine.stet, which the proofs take as the definition. The main claims are in src/editions.stet and src/main.stet, and src/rules.stet has the terms that they use.
 
+Of both `search` and `solve`:
 - **Every reported route wins from power-on, in its last frame and not before.** The heading gives that many frames, and the words under it read back as just that route.
 - **Restoring a state and repeating the same inputs gives identical memory.** A save holds only some bytes, but a branch from it gives what the console would if it played the whole route from power-on.
-- **Branching never alters the parent.** Each branch gives what it would from the untouched parent. Playing, adding or dropping one save alters no other that stays.
+- **Branching never alters the parent.** Each branch gives what it would from the untouched parent. A save stays right for as long as it's in the archive.
+- The archive never holds more states than its limit. A dropped state leaves its last hold behind, to rebuild routes from, and is remembered as seen.
+
+Of `solve`:
+- **No inputs win sooner than its route, and it says "No route wins." only when none does.**
+- Its route wins the tie with every other that's as fast.
+- It only stops keeping states when its archive is full.
+
+Of `search`:
+- Playing, adding or dropping one save alters no other that stays.
 - A branch is kept only if it shows a value that no state kept before it showed at that address.
 - No faster win is missed. No hold of 1, 2, 4 or 8 frames from a kept state wins sooner than the reported route, or wins at all if none is reported. The best route never gets slower as the search goes on.
 - No new value is missed. Each value that such a hold ends with is shown by some kept state, unless the hold wins or starts too late to beat the route.
-- The archive never holds more states than its limit. A dropped state leaves only its last hold behind, to rebuild routes from.
+
+Also:
 - A replay stops at the first frame that wins on the console, or else at the route's end. Its verdict says whether it won, and after how many frames.
-- A search or a replay exits with 0 if the game was won, and with 1 if it wasn't.
+- Each command exits with 0 if the game was won, and with 1 if it wasn't.
 - Whenever a cartridge has a circuit, that gives the console's next state, for any memory and any buttons.
 
 The plain search, which only tests run, has less proved: a route that it reports wins, its saves are right and stay so, it keeps its limit, and it misses no win or new value in a branch that it tries.
 
 ### Where the proofs stop
 - A win or a value can be missed if a full archive pushed its state out by the frame at which the hold would end.
-- They're about runs that finish. It isn't proved that the search ends or that it never panics, though `slow/every_size.sh` runs every search that the command can make.
-- That the maze has a circuit isn't proved, but checked as the program is built. That covers loops, the circuit's sizes, the order of its gates and where its stores can land.
+- They're about runs that finish. It isn't proved that `search` and `solve` end or that they never panic, though `slow/every_size.sh` runs every search of the built-in maze.
+- That a maze has a circuit isn't proved, but checked as the program is built, or for your own maze, as it runs. That covers loops, the circuit's sizes, the order of its gates and where its stores can land. Only the start and the edition change the code, and a test tries them all.
 - They're about the source. The vector instructions that the compiler makes from it are only tested, on the processor that runs the scripts.
 
 ## What's only tested
-- That the fast search ends with the plain one's very route and counts, which is the `tested` claim in src/editions.stet. So the counts of frames and branches, and which of two equally fast routes is reported, are only tested. The two are compared on generated games, and test/plain.stet compares the built program with the plain search at a spread of archive sizes. `slow/every_size.sh` does that at every size that makes a difference, and the gate doesn't run it. The plain search is itself compared with a version that has no save states.
-- That the robot finishes the maze and finds the slip. The built program's printed routes are replayed.
+- That the fast search ends with the plain one's very route and counts, which is the `tested` claim in src/editions.stet. So the counts of frames and branches, and which of two equally fast routes is reported, are only tested. The two are compared on generated games and small mazes, and test/plain.stet compares the built program with the plain search at a spread of archive sizes. `slow/every_size.sh` does that at every size that makes a difference, and the gate doesn't run it. The plain search is itself compared with a version that has no save states.
+- That `solve` gets by with a given archive, since the proofs would let it keep a state twice. It's compared with a slow solver on generated games, and with a model of the game's rules on drawn mazes. `slow/open_room.sh` solves the largest room at the default limit, and the gate doesn't run it.
+- Reading a maze file: which files are refused and why, and that the cartridge has the file's tiles and start.
+- That the robot finishes the built-in maze and finds the slip. The built program's printed routes are replayed.
 - That each instruction does what src/machine.stet's comments say, and that the cartridge follows the rules above.
-- Reading the command line: which edition, archive size and words it gives, and which words are refused.
-- The drawing, the number of walls slipped through, and the lines of counts. test/sweep.sh checks all that's printed at 23 archive sizes against checksums.
+- Reading the command line: which maze, edition, archive size and words it gives, and which words are refused.
+- The drawing, the number of walls slipped through, the lines of counts, and the advice after a search that fails. test/sweep.sh checks all that's printed at 23 archive sizes against checksums.
