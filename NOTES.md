@@ -1,7 +1,7 @@
 # Notes
 
 ## Open questions
-- **What counts against `solve`'s limit?** Here it's the saves that are still to be branched from. To be sure of its answer, `solve` also remembers every state that it has seen, by the few bytes that later frames depend on. Those are only looked up and never restored, so they don't count, just as the values that `search` has seen don't. An open room of 64 by 64 has over 12 million of them, and has to finish at a limit of 2,000,000. So `--archive` doesn't bound all of `solve`'s memory.
+- **What if an opening wins before its own end?** The ticket counts the opening's frames plus the finish's, but that time would break rule 2, since the console stops at the win. So `solve` reports the opening up to the frame that wins, and ignores the rest, as a replay does.
 
 ## Rules that must always hold
 These are for any maze, either edition, and both `search` and `solve`, unless they say otherwise.
@@ -12,7 +12,7 @@ These are for any maze, either edition, and both `search` and `solve`, unless th
 5. The archive never holds more states than its limit.
 6. The reported route is the fastest win that the robot found.
 7. The robot knows only the buttons, the memory and the win signal. With the default archive, it finishes the built-in maze, and finds the slip through a wall.
-8. No inputs win sooner than the route that `solve` reports, and it says "No route wins." only when none does, whatever the archive's size.
+8. No inputs win sooner than the route that `solve` reports, and it says "No route wins." only when none does, whatever the archive's size. With an opening, both speak only of routes with that opening, and the reported route has it too.
 
 ## Other rules
 - `search` ends when no branch is left that could win sooner. Its full archive drops the oldest save, with no warning.
@@ -20,6 +20,9 @@ These are for any maze, either edition, and both `search` and `solve`, unless th
 - `search` looks for new values only where a hold ends without winning. A value that comes and goes within a hold hasn't been seen.
 - A win counts even if its memory shows nothing new. It isn't saved, since the console stops there.
 - Of two wins that take the same number of frames, `search` reports the one that it found first.
+- `solve`'s limit counts the saves still to be branched from, and not its record of seen states. However long an opening is, only the state at its end counts.
+- A finish keeps the opening's momentum, and may go back through states that the opening passed.
+- A bad hold is refused even if it comes after the opening has won. A bad maze file is reported before a bad hold.
 - Once a new state doesn't fit in `solve`'s archive, it keeps no more, but still branches from the saves that it has. A win from one of those is sure to be the right answer. Without one, it couldn't finish.
 - The robot uses no randomness, so the same options always print the same thing.
 - A route's heading has no comma in its number, as in "Best route, 1200 frames:", though the verdict has one.
