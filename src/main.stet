@@ -104,6 +104,11 @@ fn show_search(level: Level, capacity: Capacity) -> u8 {
     replayed == level and last show_route(_, shown) returned _ and shown == inputs
   }
 
+  // Below the counts come a blank line, exactly this heading and the holds, and then the replay.
+  claim before show_replay(_, best) {
+    io.printed() is some(printed) and printed.ends_with("\n\n" + listing("Best route", best))
+  }
+
   claim any editions.explore(searched, limit) returned findings {
     searched == level
       and limit == capacity
@@ -130,7 +135,7 @@ fn show_search(level: Level, capacity: Capacity) -> u8 {
   }
 
   Console.print("")
-  show_route("Best", best)
+  show_route("Best route", best)
   show_replay(level, best)
 }
 
@@ -154,7 +159,7 @@ fn show_solve(level: Level, capacity: Capacity) -> u8 {
 
   match editions.solve(level, capacity) {
     :fastest(best) => {
-      show_route("Fastest", best)
+      show_route("Fastest route", best)
       return show_replay(level, best)
     }
     :unwinnable => Console.print("No route wins.")
@@ -164,22 +169,25 @@ fn show_solve(level: Level, capacity: Capacity) -> u8 {
   exit_not_won
 }
 
-fn show_route(kind: Str, best: route.Route) {
-  claim io.printed()
-    == "{heading(kind, best.size)}\n"
-      + route.to_lines(best).flat_map(line => "  {line}\n".bytes)
-      + "\n"
+// A route's heading, its holds and a blank line. The words are spelled out apart from `heading`, so
+// that a slip there is caught.
+spec fn listing(title: Str, best: route.Route) -> [u8] {
+  holds = route.to_lines(best).flat_map(line => "  {line}\n".bytes)
+  if best.size == 1 { return "{title}, 1 frame:\n" + holds + "\n" }
+  "{title}, {best.size} frames:\n" + holds + "\n"
+}
 
-  Console.print(heading(kind, best.size))
+fn show_route(title: Str, best: route.Route) {
+  claim io.printed() == listing(title, best)
+
+  Console.print(heading(title, best.size))
   for line in route.to_lines(best) { Console.print("  {line}") }
   Console.print("")
 }
 
 // `with_noun` would put commas in the number.
-fn heading(kind: Str, frames: Size) -> Text {
-  claim result.starts_with("{kind} route, {frames} frame")
-
-  if frames == 1 { "{kind} route, 1 frame:" } else { "{kind} route, {frames} frames:" }
+fn heading(title: Str, frames: Size) -> Text {
+  if frames == 1 { "{title}, 1 frame:" } else { "{title}, {frames} frames:" }
 }
 
 fn show_replay(level: Level, inputs: route.Route) -> u8 {

@@ -214,7 +214,7 @@ test "a heading says 1 frame for one, and has no comma in its number" with scena
   with_tool(() => {
     write_file("level.txt", "####\n#SG#\n####\n")
     expect run_command("--maze level.txt").stdout.lines()[3] == "Best route, 1 frame:"
-    expect heading("Best", 1200) == "Best route, 1200 frames:"
+    expect heading("Best route", 1200) == "Best route, 1200 frames:"
   })
 }
 
