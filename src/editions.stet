@@ -53,11 +53,12 @@ fn plain_explore(level: Level, capacity: Capacity) -> Findings {
   search.explore(maze.cartridge(level), capacity)
 }
 
-pub fn solve(level: Level, capacity: Capacity) -> Answer {
-  // No inputs win sooner than its route, and it only says that none win if that's so.
-  claim result.is_right(maze.cartridge(level))
+pub fn solve(level: Level, opening: Route, capacity: Capacity) -> Answer {
+  // No inputs with this opening win sooner than its route, and it only says that none win if that's
+  // so.
+  claim result.is_right(maze.cartridge(level), opening)
 
-  solver.solve(game_of(level), capacity)
+  solver.solve(game_of(level), opening, capacity)
 }
 
 pub data Replay { ending: Ending, trail: Trail }

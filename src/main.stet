@@ -141,23 +141,27 @@ fn show_search(level: Level, capacity: Capacity) -> u8 {
 
 fn show_solve(level: Level, capacity: Capacity) -> u8 {
   spec cartridge = maze.cartridge(level)
-  claim before show_route(_, shown) { is_fastest(cartridge, shown) and wins_ties(cartridge, shown) }
+  claim before show_route(_, shown) {
+    is_fastest(cartridge, [], shown) and wins_ties(cartridge, [], shown)
+  }
+
   claim before show_replay(replayed, inputs) {
     replayed == level and last show_route(_, shown) returned _ and shown == inputs
   }
 
-  claim any editions.solve(solved, limit) returned answer {
+  claim any editions.solve(solved, _, limit) returned answer {
     solved == level and limit == capacity and match answer {
       :fastest(best) =>
         result == exit_won and show_route(_, best) called and show_replay(level, best) called
-      :unwinnable =>
-        result == exit_not_won and io.printed() == "No route wins.\n" and is_unwinnable(cartridge)
+      :unwinnable => result == exit_not_won
+        and io.printed() == "No route wins.\n"
+        and is_unwinnable(cartridge, [])
       :unfinished =>
         result == exit_not_won and io.printed() == "Couldn't finish. Try a larger --archive.\n"
     }
   }
 
-  match editions.solve(level, capacity) {
+  match editions.solve(level, [], capacity) {
     :fastest(best) => {
       show_route("Fastest route", best)
       return show_replay(level, best)

@@ -128,12 +128,19 @@ fn expect_rules(level: Level, seed: u32) {
   }
 }
 
-// The fastest route by those rules, with no console. Buttons are tried in the order of ties.
-fn fastest_by_the_rules(level: Level) -> Route? {
+// The fastest route with this opening by those rules, with no console. Buttons are tried in the
+// order of ties.
+fn fastest_by_the_rules(level: Level, opening: Route) -> Route? {
   choices = List.filled_by(64, bits => Buttons(bits)).sorted_by(bits => (bits.count_ones(), bits))
   (column, row) = level.layout.start
+  var start = Player { spot: Position { x: column * 4 + 2, y: row * 4 + 2 } }
+  for frame, buttons in opening {
+    start.move(level, buttons)
+    if symbol_at(level.layout, start.spot) == 'G' { return copy opening[..frame + 1] }
+  }
+
   var queue = Deque<(Player, Route)>(), seen = Set<Player>()
-  queue.push_back((Player { spot: Position { x: column * 4 + 2, y: row * 4 + 2 } }, []))
+  queue.push_back((start, opening))
   while queue.pop_front() is some((parent, inputs)) {
     for buttons in choices {
       var player = copy parent
@@ -149,6 +156,23 @@ fn fastest_by_the_rules(level: Level) -> Route? {
 
 test "solve finds the fastest route that the game's rules allow" {
   level = Level { layout: drawn_maze(u32(each(0..16)), 8), edition: each(Edition.all) }
-  expect editions.solve(level, 2_000_000)
-    == if fastest_by_the_rules(level) is some(best) { :fastest(best) } else { :unwinnable }
+  expect_fastest(level, [])
+}
+
+test "solve finds the fastest finish that the game's rules allow" {
+  seed = u32(each(16..32))
+  level = Level { layout: drawn_maze(seed, 8), edition: each(Edition.all) }
+  var rng = random.new(seed), opening: Route = []
+
+  // Each hold runs in one direction, so that the opening may end with momentum.
+  for _ in 0..rng.between(1, 3) {
+    opening.grow_by(rng.between(1, 9), Buttons(32 + 16 * rng.below(2) + (1 << rng.below(4))))
+  }
+
+  expect_fastest(level, opening)
+}
+
+fn expect_fastest(level: Level, opening: Route) {
+  expect editions.solve(level, opening, 2_000_000)
+    == if fastest_by_the_rules(level, opening) is some(best) { :fastest(best) } else { :unwinnable }
 }

@@ -103,15 +103,23 @@ pub spec fn History.accounts_for(
     }
 }
 
-// The route wins in its last frame, and no inputs win sooner.
-pub spec fn is_fastest(cartridge: Cartridge, best: [Buttons]) -> Bool {
-  wins_exactly(cartridge, best) and every other: Route {
-    if played(cartridge, other).has_won { other.size >= best.size }
+// The route begins with the opening, or stops partway through it. Every route follows an empty one.
+pub spec fn follows(route: [Buttons], opening: [Buttons]) -> Bool {
+  opening.is_prefix_of(route) or route.is_prefix_of(opening)
+}
+
+// The route follows the opening and wins in its last frame, and no inputs that follow it win
+// sooner.
+pub spec fn is_fastest(cartridge: Cartridge, opening: [Buttons], best: [Buttons]) -> Bool {
+  follows(best, opening) and wins_exactly(cartridge, best) and every other: Route {
+    if follows(other, opening) and played(cartridge, other).has_won { other.size >= best.size }
   }
 }
 
-pub spec fn is_unwinnable(cartridge: Cartridge) -> Bool {
-  every route: Route { not played(cartridge, route).has_won }
+pub spec fn is_unwinnable(cartridge: Cartridge, opening: [Buttons]) -> Bool {
+  every route: Route {
+    if follows(route, opening) { not played(cartridge, route).has_won }
+  }
 }
 
 // Fewer buttons go first, and then the lower sum.
@@ -127,8 +135,10 @@ pub spec fn wins_tie(route: [Buttons], other: [Buttons]) -> Bool {
   }
 }
 
-pub spec fn wins_ties(cartridge: Cartridge, best: [Buttons]) -> Bool {
+pub spec fn wins_ties(cartridge: Cartridge, opening: [Buttons], best: [Buttons]) -> Bool {
   every other: Route {
-    if played(cartridge, other).has_won and other.size == best.size { wins_tie(best, other) }
+    if follows(other, opening) and played(cartridge, other).has_won and other.size == best.size {
+      wins_tie(best, other)
+    }
   }
 }

@@ -1,8 +1,9 @@
-// Finds the fastest route there is. Like the search, it knows nothing about the game.
+// Finds the fastest route there is with a given opening, which may be empty. Like the search, it
+// knows nothing about the game.
 //
-// It tries every choice of buttons for one frame from every state that the game can reach, breadth
-// first. So routes come up by their length, and then in the order that settles ties. The first to
-// reach a state is the best way there, and the first to win is the answer.
+// It tries every choice of buttons for one frame from every state that the game can reach after the
+// opening, breadth first. So routes come up by their length, and then in the order that settles
+// ties. The first to reach a state is the best way there, and the first to win is the answer.
 part proofs/solver
 
 import masks
@@ -10,16 +11,16 @@ import ./archive { Capacity }
 import ./lanes { Game, Lane, Lanes, buttons_in, lane_buttons, lane_count, lane_of }
 import ./machine { Buttons, Cartridge, State }
 import ./route { Route, played }
-import ./rules { goes_first, is_fastest, is_unwinnable, wins_tie, wins_ties }
+import ./rules { follows, goes_first, is_fastest, is_unwinnable, wins_tie, wins_ties }
 import ./steps { Save, Step, is_save_of }
 import ./visits { Visits, is_among }
 
 pub type Answer = fastest(Route) | unwinnable | unfinished
 
-pub spec fn Answer.is_right(self, cartridge: Cartridge) -> Bool {
+pub spec fn Answer.is_right(self, cartridge: Cartridge, opening: [Buttons]) -> Bool {
   match self {
-    :fastest(best) => is_fastest(cartridge, best) and wins_ties(cartridge, best)
-    :unwinnable => is_unwinnable(cartridge)
+    :fastest(best) => is_fastest(cartridge, opening, best) and wins_ties(cartridge, opening, best)
+    :unwinnable => is_unwinnable(cartridge, opening)
     :unfinished => true
   }
 }
@@ -27,22 +28,38 @@ pub spec fn Answer.is_right(self, cartridge: Cartridge) -> Bool {
 // The last frame of a route, and the number of the state that it started from.
 type Link { parent: Size, buttons: Buttons }
 
-// States are numbered as they're kept, and power-on is 0.
+// States are numbered as they're kept, and the one at the opening's end is 0.
 type Solver {
   capacity: Capacity,
   archive: Deque<Save> = Deque(),  // the latest states, which are still to be branched from
-  visits: Visits = Visits.new(),
-  links: List<Link> = [],  // for each state after power-on
+  visits: Visits,
+  links: List<Link> = [],  // for each state after the first
   has_overflowed: Bool = false,
-  routes: ProofOnly<List<Route>> = proof_only([[]]),  // by number
+  routes: ProofOnly<List<Route>>,  // by number, each from power-on
 }
   claim @archive.size <= @capacity
   claim are_linked(@links, @routes)
 
-pub simd fn solve(game: Game, capacity: Capacity) -> Answer {
-  claim result.is_right(game.cartridge)
+// An opening that wins is the answer as far as that frame, since the console stops there.
+pub fn solve(game: Game, opening: Route, capacity: Capacity) -> Answer {
+  claim result.is_right(game.cartridge, opening)
 
-  var solver = Solver.new(capacity), parent: Size = 0
+  var state = machine.power_on()
+  for frame, buttons in opening {
+    invariant state == played(game.cartridge, opening[..frame]) and not state.has_won
+
+    game.run_console(edit state, buttons)
+    if state.has_won { return :fastest(copy opening[..frame + 1]) }
+  }
+
+  finish(game, opening, steps.save_of(game, state), capacity)
+}
+
+simd fn finish(game: Game, opening: Route, start: Save, capacity: Capacity) -> Answer {
+  proved require is_save_of(start, game, played(game.cartridge, opening))
+  claim result.is_right(game.cartridge, opening)
+
+  var solver = Solver.new(capacity, start, proof_only(opening)), parent: Size = 0
   while solver.archive.pop_front() is some(save) {
     invariant solver.is_sound(game, parent) and solver.has_saves_from(game, parent)
     invariant solver.archive.size <= solver.capacity == capacity  // The limit is the caller's.
@@ -51,7 +68,7 @@ pub simd fn solve(game: Game, capacity: Capacity) -> Answer {
     if step.winners != 0 {
       buttons = Buttons(lane_buttons[masks.first_set_bit(step.winners)])
       proof first_win_is_best(solver, game, parent, buttons)
-      return :fastest(solver.route(Link { parent, buttons }))
+      return :fastest(opening + solver.frames_to(Link { parent, buttons }))
     }
 
     solver.keep_new(game, step, parent)
@@ -62,9 +79,9 @@ pub simd fn solve(game: Game, capacity: Capacity) -> Answer {
   if solver.has_overflowed { :unfinished } else { :unwinnable }
 }
 
-fn Solver.new(capacity: Capacity) -> Solver {
-  var solver = Solver { capacity }
-  solver.archive.push_back(steps.power_on)
+fn Solver.new(capacity: Capacity, start: Save, opening: ProofOnly<Route>) -> Solver {
+  var solver = Solver { capacity, visits: Visits.new(start), routes: proof_only([opening]) }
+  solver.archive.push_back(start)
   solver
 }
 
@@ -133,10 +150,10 @@ inline fn Solver.keep_new(edit self, _game: Game, step: Step, parent: Size) {
   proof stays_settled(_game, old @routes, @routes, @has_overflowed, parent)
 }
 
-// The route from power-on that ends with this frame.
-fn Solver.route(self, last: Link) -> Route {
+// The frames from the opening's end, up to and including this one.
+fn Solver.frames_to(self, last: Link) -> Route {
   proved require last.parent < @routes.size
-  claim result == @routes[last.parent] + [last.buttons]
+  claim @routes[0] + result == @routes[last.parent] + [last.buttons]
 
   var route: Route = [last.buttons], number = last.parent
   while number > 0 {

@@ -1,8 +1,9 @@
-import ./machine { Cartridge, State }
+import random
+import ./machine { Cartridge, Instruction, State }
 import ./samples { SmallCapacity, game_of, race, small_game, tangled_game }
 
-fn answer_of(cartridge: Cartridge, capacity: Capacity) -> Answer {
-  solve(Game.of(cartridge) else panic("this game has no circuit"), capacity)
+fn answer_of(cartridge: Cartridge, capacity: Capacity, opening: Route = []) -> Answer {
+  solve(Game.of(cartridge) else panic("this game has no circuit"), opening, capacity)
 }
 
 // Lists compare at the first place where they differ, so the least of these is the better route.
@@ -13,9 +14,11 @@ fn tie_break(route: Route) -> List<(Int, u8)> {
 // A slow solver on the plain console. It tells states apart by all their memory, and compares
 // routes to settle ties, so the order in which it tries them doesn't matter. Returns none if the
 // game has more than `max_states`.
-fn plain_answer(cartridge: Cartridge, max_states: Size) -> Answer? {
+fn plain_answer(cartridge: Cartridge, max_states: Size, opening: Route = []) -> Answer? {
+  ending = route.replay(cartridge, opening, _ => {})
+  if ending.state.has_won { return :fastest(copy opening[..ending.frames]) }
   var seen = Set<State>(), reached = Map<State, Route>()
-  reached[machine.power_on()] = []
+  reached[ending.state] = opening
   while not reached.is_empty() {
     seen.extend(reached.keys())
     if seen.size > max_states { return none }
@@ -39,9 +42,14 @@ fn plain_answer(cartridge: Cartridge, max_states: Size) -> Answer? {
 }
 
 // The plain solver's answer comes with a roomy archive, and no other comes with a small one.
-fn expect_plain_answer(cartridge: Cartridge, answer: Answer, capacity: Capacity) {
-  expect answer_of(cartridge, Int.max_value()) == answer
-  crowded = answer_of(cartridge, capacity)
+fn expect_plain_answer(
+  cartridge: Cartridge,
+  answer: Answer,
+  capacity: Capacity,
+  opening: Route = [],
+) {
+  expect answer_of(cartridge, Int.max_value(), opening) == answer
+  crowded = answer_of(cartridge, capacity, opening)
   expect crowded == answer or crowded is :unfinished
 }
 
@@ -56,6 +64,39 @@ test "it answers as the plain solver does in tangled games" (seed: u32, capacity
   if Game.of(cartridge) is not none and plain_answer(cartridge, 512) is some(answer) {
     expect_plain_answer(cartridge, answer, capacity)
   }
+}
+
+test "it finishes an opening as the plain solver does" (seed: u32, capacity: SmallCapacity) {
+  cartridge = each(small_game(seed), tangled_game(seed, 7))
+  var rng = random.new(seed)
+  opening = List.filled_by(rng.between(1, 6), _ => Buttons(rng.below(64)))
+  if Game.of(cartridge) is not none and plain_answer(cartridge, 512, opening) is some(answer) {
+    expect_plain_answer(cartridge, answer, capacity, opening)
+  }
+}
+
+test "an opening that wins is the answer, as far as the frame that wins" {
+  opening: Route = [2, 2, 2, 2, 2, 2]
+  expect answer_of(race(5), 1, opening) == :fastest(opening)
+  expect answer_of(race(5), 1, opening + [1, 32]) == :fastest(opening)
+}
+
+test "an opening can lose a game that could have been won" {
+  expect answer_of(race(5), 1, [32]) == :unwinnable
+}
+
+test "only the state at an opening's end counts against the limit" {
+  // The opening goes through 70 states, and leaves the sum 1 short of a win.
+  game = game_of([:read_buttons, :add(0), :store(0), :add_number(256 - 71)])
+  opening: Route = List.filled(70, 1)
+  expect answer_of(game, 1, opening) == :fastest(opening + [1])
+}
+
+test "a finish may go back through the state at power-on" {
+  // The count is of frames, and wraps at 4. This wins if up is held as it goes from 0 to 1.
+  count: List<Instruction> = [:load(0), :add_number(1), :mask(3), :store(0)]
+  game = game_of(count + [:read_buttons, :mask(1), :add(0), :add(0), :add_number(256 - 3)])
+  expect answer_of(game, 1, [0]) == :fastest([0, 0, 0, 0, 1])
 }
 
 test "it keeps states in which no address shows a new value" {

@@ -9,11 +9,17 @@ import ./machine { State }
 // on. The rest of it is 0.
 pub type Save = [u8; max_cells]
 
-pub const power_on: Save = [0; max_cells]
-
 pub spec fn is_save_of(save: Save, game: Game, state: State) -> Bool {
   not state.has_won
     and every at, cell in game.circuit.inputs { save[at] == state.memory[cell.address] }
+}
+
+pub fn save_of(game: Game, state: State) -> Save {
+  claim state.has_won or is_save_of(result, game, state)
+
+  var save: Save = [0; max_cells]
+  for at, cell in game.circuit.inputs { save[at] = state.memory[cell.address] }
+  save
 }
 
 // Where each lane's buttons led.

@@ -19,11 +19,10 @@ pub spec fn is_among(save: Save, step: Step, lanes: Lanes, last: Int) -> Bool {
   }
 }
 
-// It starts with the state at power-on.
-pub fn Visits.new() -> Visits {
-  claim every save: Save { result.has(save) == (save == steps.power_on) }
+pub fn Visits.new(start: Save) -> Visits {
+  claim every save: Save { result.has(save) == (save == start) }
 
-  Visits { seen: Set.of([steps.power_on]) }
+  Visits { seen: Set.of([start]) }
 }
 
 // Records each lane's state in turn, and returns the lanes whose states were new.

@@ -25,7 +25,7 @@ spec fn are_alike(game: Game, first: State, second: State) -> Bool {
 
 // Each link leads from an earlier state's route to its own.
 spec fn are_linked(links: [Link], kept: [Route]) -> Bool {
-  kept.size == links.size + 1 and kept[0].is_empty() and every at, link in links {
+  kept.size == links.size + 1 and every at, link in links {
     link.parent <= at and kept[at + 1] == kept[link.parent] + [link.buttons]
   }
 }
@@ -245,7 +245,7 @@ proof fn is_not_missed(solver: Solver, game: Game, next: Int, route: [Buttons]) 
 
 proof fn nothing_wins(solver: Solver, game: Game) {
   require solver.is_sound(game, solver.routes.size), not solver.has_overflowed
-  claim is_unwinnable(game.cartridge)
+  claim is_unwinnable(game.cartridge, solver.routes[0])
 
   prove every route: Route { not played(game.cartridge, route).has_won } by {
     is_not_missed(solver, game, solver.routes.size, route)
@@ -295,7 +295,8 @@ proof fn first_win_is_best(solver: Solver, game: Game, parent: Int, buttons: But
     }
   }
 
-  claim is_fastest(game.cartridge, best) and wins_ties(game.cartridge, best)
+  claim is_fastest(game.cartridge, solver.routes[0], best)
+    and wins_ties(game.cartridge, solver.routes[0], best)
 
   prove every other: Route {
     if rank(other) < rank(best) { not played(game.cartridge, other).has_won }
