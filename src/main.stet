@@ -1,4 +1,5 @@
-// speedrun [--patched] [--maze FILE] [search [--archive N] | solve [--archive N] | replay HOLD...]
+// speedrun [--patched] [--maze FILE]
+//   [search [--archive N] | solve [--archive N] [HOLD...] | replay HOLD...]
 import cli
 import io
 import ./archive { Capacity }
@@ -16,9 +17,9 @@ data Options {
 }
 
 type Command =
-  | search(SearchOptions)      // look for a route, which is the default
-  | solve(SolveOptions)        // find the fastest route there is
-  | replay(holds: List<Text>)  // play holds such as right+b:8 from power-on
+  | search(SearchOptions)                   // look for a route, which is the default
+  | solve(holds: List<Text>, SolveOptions)  // find the fastest route there is, after any holds
+  | replay(holds: List<Text>)               // play holds such as right+b:8 from power-on
 
 data SearchOptions {
   archive: Capacity = 1024,  // the most save states to hold at once
@@ -39,7 +40,7 @@ const exit_bad_usage: u8 = 2
 fn main() -> u8 {
   // However the command line is read, the exit code is the command's own.
   claim every show_search(_, _) returned code { result == code }
-  claim every show_solve(_, _) returned code { result == code }
+  claim every show_solve(_, _, _) returned code { result == code }
   claim every show_replay(_, _) returned code { result == code }
 
   if simple_replay() is some((edition, inputs)) {
@@ -79,11 +80,10 @@ fn run_options() -> u8 {
 
   match options.command else :search(SearchOptions {}) {
     :search(limits) => show_search(level, limits.archive)
-    :solve(limits) => show_solve(level, limits.archive)
-    :replay(holds) => {
-      inputs = route.from_words(holds) catch e { return io.report(exit_bad_usage, "speedrun: {e}") }
-      show_replay(level, inputs)
-    }
+    :solve(holds, limits) => show_solve(level, route.from_words(holds), limits.archive)
+    :replay(holds) => show_replay(level, route.from_words(holds))
+  } catch e {
+    io.report(exit_bad_usage, "speedrun: {e}")
   }
 }
 
@@ -139,34 +139,48 @@ fn show_search(level: Level, capacity: Capacity) -> u8 {
   show_replay(level, best)
 }
 
-fn show_solve(level: Level, capacity: Capacity) -> u8 {
+// With no holds, the opening is empty, and isn't mentioned.
+fn show_solve(level: Level, opening: route.Route, capacity: Capacity) -> u8 {
   spec cartridge = maze.cartridge(level)
   claim before show_route(_, shown) {
-    is_fastest(cartridge, [], shown) and wins_ties(cartridge, [], shown)
+    is_fastest(cartridge, opening, shown) and wins_ties(cartridge, opening, shown)
   }
 
   claim before show_replay(replayed, inputs) {
     replayed == level and last show_route(_, shown) returned _ and shown == inputs
   }
 
-  claim any editions.solve(solved, _, limit) returned answer {
-    solved == level and limit == capacity and match answer {
+  claim before show_replay(_, best) {
+    if opening.is_empty() {
+      io.printed() == listing("Fastest route", best)
+    } else {
+      io.printed() == listing("Fastest route with this opening", best)
+    }
+  }
+
+  claim any editions.solve(solved, start, limit) returned answer {
+    solved == level and start == opening and limit == capacity and match answer {
       :fastest(best) =>
         result == exit_won and show_route(_, best) called and show_replay(level, best) called
       :unwinnable => result == exit_not_won
-        and io.printed() == "No route wins.\n"
-        and is_unwinnable(cartridge, [])
+        and is_unwinnable(cartridge, opening)
+        and if opening.is_empty() {
+          io.printed() == "No route wins.\n"
+        } else {
+          io.printed() == "No route wins with this opening.\n"
+        }
       :unfinished =>
         result == exit_not_won and io.printed() == "Couldn't finish. Try a larger --archive.\n"
     }
   }
 
-  match editions.solve(level, [], capacity) {
+  scope = if opening.is_empty() { "" } else { " with this opening" }
+  match editions.solve(level, opening, capacity) {
     :fastest(best) => {
-      show_route("Fastest route", best)
+      show_route("Fastest route{scope}", best)
       return show_replay(level, best)
     }
-    :unwinnable => Console.print("No route wins.")
+    :unwinnable => Console.print("No route wins{scope}.")
     :unfinished => Console.print("Couldn't finish. Try a larger --archive.")
   }
 

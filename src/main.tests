@@ -279,3 +279,123 @@ test "the smallest archive is enough to solve a maze in 1 frame" with scenarios 
       and result.stdout.starts_with("Fastest route, 1 frame:\n  right+a:1\n\n")
   })
 }
+
+test "a finish keeps the opening's momentum, and joins its last hold" with scenarios {
+  with_tool(() => {
+    write_file("level.txt", walled_off_maze)
+    stdout = """
+      Fastest route with this opening, 14 frames:
+        right:1 right+b:2 right+a+b:10 right+b:1
+
+      ████████████████████████████
+      ██S → → → → → → → → **→ G ██
+      ████████████████████████████
+      Won in 14 frames, slipping through 1 wall (**).
+
+      """
+    expect run_command("--maze level.txt solve right:1 right+b:2 right+a+b:3 a+b+right:4")
+      == CommandResult { stdout }
+  })
+}
+
+test "a finish may go back over the opening's ground" with scenarios {
+  with_tool(() => {
+    write_file("level.txt", walled_off_maze)
+    stdout = """
+      Fastest route with this opening, 53 frames:
+        right+b:30 left+a:1 left+a+b:8 right:1 right+b:11 right+a+b:1
+        right+b:1
+
+      ████████████████████████████
+      ██S → → → → → → → → **→ G ██
+      ████████████████████████████
+      Won in 53 frames, slipping through 1 wall (**).
+
+      """
+    expect run_command("solve right+b:30 --maze level.txt") == CommandResult { stdout }
+  })
+}
+
+// A slip to the right leads into a pocket, which has no room for a run-up to get out.
+const pocket_maze = "#############\n#S........#.#\n#.###########\n#G###########\n#############\n"
+
+test "solve says when no finish wins, though another opening would" with scenarios {
+  with_tool(() => {
+    write_file("level.txt", pocket_maze)
+    expect run_command("--maze level.txt solve right:1 right+b:2 right+a+b:10")
+      == CommandResult { exit_code: 1, stdout: "No route wins with this opening.\n" }
+    expect run_command("--maze level.txt solve").exit_code == 0
+  })
+}
+
+test "an opening is finished in the patched edition" with scenarios {
+  with_tool(() => {
+    write_file("level.txt", pocket_maze)
+    stdout = """
+      Fastest route with this opening, 28 frames:
+        right+b:13 wait:2 left:1 left+a+b:9 down+a:3
+
+      ██████████████████████████
+      ██S ← ← ← ← ← ← ←   ██  ██
+      ██↓ ██████████████████████
+      ██G ██████████████████████
+      ██████████████████████████
+      Won in 28 frames, slipping through no walls.
+
+      """
+    expect run_command("--patched --maze level.txt solve right+b:13 wait:2 left:1")
+      == CommandResult { stdout }
+  })
+}
+
+test "a long opening takes one place in the archive" with scenarios {
+  with_tool(() => {
+    write_file("level.txt", walled_off_maze)
+    stdout = """
+      Fastest route with this opening, 1014 frames:
+        wait:999 wait:1 right:1 right+b:2 right+a+b:10 right+b:1
+
+      ████████████████████████████
+      ██S → → → → → → → → **→ G ██
+      ████████████████████████████
+      Won in 1,014 frames, slipping through 1 wall (**).
+
+      """
+    expect run_command(
+      "--maze level.txt solve --archive 1 wait:999 wait:1 right:1 right+b:2 right+a+b:10"
+    ) == CommandResult { stdout }
+    expect run_command("solve --archive 1 down:8")
+      == CommandResult { exit_code: 1, stdout: "Couldn't finish. Try a larger --archive.\n" }
+  })
+}
+
+test "an opening that wins is reported as far as the frame that wins" with scenarios {
+  with_tool(() => {
+    write_file("level.txt", "####\n#SG#\n####\n")
+    stdout = """
+      Fastest route with this opening, 1 frame:
+        right+a:1
+
+      ████████
+      ██S G ██
+      ████████
+      Won in 1 frame, slipping through no walls.
+
+      """
+    holds = each("right+a:1", "right+a:5", "right+a:1 left:9")
+    expect run_command("--maze level.txt solve --archive 1 {holds}") == CommandResult { stdout }
+  })
+}
+
+test "solve refuses a bad hold as replay does, and search takes no holds" with scenarios {
+  with_tool(() => {
+    word = each("right:0", "down:1000", "jump:2", "down", "é")
+    result = run_command("solve down:8 {word}")
+    expect result.exit_code == 2 and result.stdout == "" and result.stderr.contains(word)
+    expect result == run_command("replay down:8 {word}")
+    expect run_command("search down:8") == CommandResult {
+      exit_code: 2,
+      stderr: "speedrun: it doesn't take any operands (see --help)\n",
+    }
+  })
+}

@@ -40,3 +40,42 @@ END
 timeout 30 "$PROGRAM" --patched solve > out
 grep -qx 'Fastest route, 293 frames:' out
 "$PROGRAM" --patched replay $(grep '^  [a-z]' out) | grep -qx 'Won in 293 frames, slipping through no walls\.'
+
+timeout 30 "$PROGRAM" solve down:8 right+b:10 > out
+diff - out <<'END'
+Fastest route with this opening, 116 frames:
+  down:8 right+b:10 down+a:4 left+a:1 left+a+b:5 down+a:3
+  right:1 down+a:1 right+a:2 down+a:3 left:1 down+a:1
+  left+a:2 down+a:3 right:1 down+a:1 right+a:2 down+a:3
+  left:1 left+a:2 down+a:1 down+a+b:8 right:1 right+b:1
+  right+a+b:17 right+b:4 right+a+b:2 up:1 up+b:11 up+a+b:3
+  right+a:1 right+a+b:5 up+a:1 up+a+b:5
+
+██████████████████████████████████████████████████████████████████████████████
+██S ██          ██              ██      ██  ██              ██              ██
+██↓ ██████████  ██  ██  ██████  ██  ██  ██  ██  ██████  ██  ██████  ██████  ██
+██→ → → → ↓ ██      ██  ██  ██      ██  ██  ██  ██  ██  ██          ██      ██
+██████████↓ ██  ██████  ██  ██████████  ██  ██  ██  ██  ██████████████  ██████
+██↓ ← ← ← ← ██      ██  ██  ██          ██      ██  ██    G ██      ██      ██
+██↓ ██████████████████  ██  ██  ██████████  ██████  ██████↑ ██  ██  ██████  ██
+██→ → ↓ ██          ██  ██  ██          ██  ██          ██↑ ██  ██      ██  ██
+██████↓ ██  ██████  ██  ██  ██████████  ██  ██  ██████████↑ ██████████  ██  ██
+██↓ ← ← ██  ██  ██  ██  ██          ██  ██      ██→ → → → ↑ ██          ██  ██
+██↓ ██████  ██  ██  ██  ██  ██  ██████  ██████  ██↑ ██████████  ██████████  ██
+██→ → ↓ ██  ██      ██  ██  ██      ██  ██  ██  ██↑     ██      ██          ██
+██████↓ ██  ██████  ██  ██████████  ██  ██  ██  ██**██  ██████  ██  ██████████
+██↓ ← ← ██      ██      ██      ██      ██      ██↑     ██      ██  ██      ██
+██↓ ██████████  ██████████  ██  ██  ██████████████↑ ██████  ██████  ██  ██  ██
+██↓ ██          ██      ██  ██  ██              ██↑ ██              ██  ██  ██
+██↓ ██  ██████████  ██  ██  ██  ██████████████  ██↑ ██  ██████████████  ██  ██
+██↓ ██              ██      ██      ██      ██  ██↑ ██                  ██  ██
+██↓ ██████████████████████████████  ██  ██████  ██↑ ██████████████████████  ██
+██→ → → → → → → → → → → → → → → → → **→ → → → → → ↑ ██                      ██
+██████████████████████████████████████████████████████████████████████████████
+Won in 116 frames, slipping through 2 walls (**).
+END
+
+# A day's wait changes nothing but the time, and the whole route replays in just that many frames.
+timeout 60 "$PROGRAM" solve $(yes wait:999 | head -n 5000) > out
+grep -qx 'Fastest route with this opening, 4995108 frames:' out
+"$PROGRAM" replay $(grep '^  [a-z]' out) | grep -qx 'Won in 4,995,108 frames, slipping through 2 walls (\*\*)\.'
