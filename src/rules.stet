@@ -103,13 +103,15 @@ pub spec fn History.accounts_for(
     }
 }
 
-// The route begins with the opening, or stops partway through it. Every route follows an empty one.
+// The route begins with the opening, or stops partway through it.
 pub spec fn follows(route: [Buttons], opening: [Buttons]) -> Bool {
+  // So with no opening, the rules below are about every route.
+  claim if opening.is_empty() { result }
+
   opening.is_prefix_of(route) or route.is_prefix_of(opening)
 }
 
-// The route follows the opening and wins in its last frame, and no inputs that follow it win
-// sooner.
+// The route follows the opening and wins in its last frame. No other that follows it wins sooner.
 pub spec fn is_fastest(cartridge: Cartridge, opening: [Buttons], best: [Buttons]) -> Bool {
   follows(best, opening) and wins_exactly(cartridge, best) and every other: Route {
     if follows(other, opening) and played(cartridge, other).has_won { other.size >= best.size }

@@ -10,7 +10,7 @@ import masks
 import ./archive { Capacity }
 import ./lanes { Game, Lane, Lanes, buttons_in, lane_buttons, lane_count, lane_of }
 import ./machine { Buttons, Cartridge, State }
-import ./route { Route, played }
+import ./route { Route, played, stays_won, wins_exactly }
 import ./rules { follows, goes_first, is_fastest, is_unwinnable, wins_tie, wins_ties }
 import ./steps { Save, Step, is_save_of }
 import ./visits { Visits, is_among }
@@ -49,7 +49,10 @@ pub fn solve(game: Game, opening: Route, capacity: Capacity) -> Answer {
     invariant state == played(game.cartridge, opening[..frame]) and not state.has_won
 
     game.run_console(edit state, buttons)
-    if state.has_won { return :fastest(copy opening[..frame + 1]) }
+    if state.has_won {
+      proof winning_opening_is_best(game.cartridge, opening, frame + 1)
+      return :fastest(copy opening[..frame + 1])
+    }
   }
 
   finish(game, opening, steps.save_of(game, state), capacity)
@@ -62,13 +65,15 @@ simd fn finish(game: Game, opening: Route, start: Save, capacity: Capacity) -> A
   var solver = Solver.new(capacity, start, proof_only(opening)), parent: Size = 0
   while solver.archive.pop_front() is some(save) {
     invariant solver.is_sound(game, parent) and solver.has_saves_from(game, parent)
+    invariant solver.opening() == opening
     invariant solver.archive.size <= solver.capacity == capacity  // The limit is the caller's.
 
     step = Step.of(game, save)
     if step.winners != 0 {
       buttons = Buttons(lane_buttons[masks.first_set_bit(step.winners)])
+      best = opening + solver.frames_to(Link { parent, buttons })
       proof first_win_is_best(solver, game, parent, buttons)
-      return :fastest(opening + solver.frames_to(Link { parent, buttons }))
+      return :fastest(best)
     }
 
     solver.keep_new(game, step, parent)
@@ -94,6 +99,7 @@ inline fn Solver.keep_new(edit self, _game: Game, step: Step, parent: Size) {
     and @has_saves_from(_game, parent + 1)
   proved require step.is_from(_game, played(_game.cartridge, route)) and step.winners == 0
   claim @is_sound(_game, parent + 1) and @has_saves_from(_game, parent + 1)
+  claim @opening() == (old self).opening()
   claim if @has_overflowed { old @has_overflowed or @archive.size == @capacity }
 
   prove every lane: Lane {
@@ -153,7 +159,7 @@ inline fn Solver.keep_new(edit self, _game: Game, step: Step, parent: Size) {
 // The frames from the opening's end, up to and including this one.
 fn Solver.frames_to(self, last: Link) -> Route {
   proved require last.parent < @routes.size
-  claim @routes[0] + result == @routes[last.parent] + [last.buttons]
+  claim @opening() + result == @routes[last.parent] + [last.buttons]
 
   var route: Route = [last.buttons], number = last.parent
   while number > 0 {

@@ -2,8 +2,8 @@
 //
 // Routes are ranked by their length, and then as ties are settled. States are kept in that order,
 // and each branch that's tried leads to a state like one that was kept by a route that's no worse.
-// Like states have the same future, so by induction the same goes for every route that ranks before
-// the next branch, and none of them wins.
+// Like states have the same future, so by induction the same goes for every route that begins with
+// the opening and ranks before the next branch, and none of them wins.
 part of solver
 
 // A route's place among all routes, in which each frame is a digit.
@@ -71,9 +71,12 @@ spec fn is_kept(game: Game, kept: [Route], save: Save) -> Bool {
   any route in kept { is_save_of(save, game, played(game.cartridge, route)) }
 }
 
+spec fn Solver.opening(self) -> [Buttons] { @routes[0] }
+
 // What holds when the state with this number is the next to be branched from.
 spec fn Solver.is_sound(self, game: Game, next: Int) -> Bool {
-  are_in_order(@routes, next)
+  not played(game.cartridge, @opening()).has_won
+    and are_in_order(@routes, next)
     and are_branched(game, @routes, @has_overflowed, next)
     and (@has_overflowed or every save: Save {
       if @visits.has(save) { is_kept(game, @routes, save) }
@@ -212,11 +215,12 @@ proof fn same_future(game: Game, first: State, second: State, buttons: Buttons) 
   same_wires(game, first, second, buttons, game.circuit.gates.size)
 }
 
-// Every route is settled if it ranks before the next branch, or if every state has been tried.
+// A route with the opening is settled if it ranks before the next branch, or if every state has
+// been tried.
 proof fn is_not_missed(solver: Solver, game: Game, next: Int, route: [Buttons]) {
   spec kept = solver.routes
 
-  require solver.is_sound(game, next)
+  require solver.is_sound(game, next), solver.opening().is_prefix_of(route)
   require if next < kept.size {
     rank(route) <= rank(kept[next]) * lane_count
   } else {
@@ -227,7 +231,8 @@ proof fn is_not_missed(solver: Solver, game: Game, next: Int, route: [Buttons]) 
 
   claim is_settled(game, kept, solver.has_overflowed, route)
 
-  if route.last() is some(last) {
+  if route.size > solver.opening().size {
+    last = route[route.size - 1]
     start = route[..route.size - 1]
     is_not_missed(solver, game, next, start)
     prove every number, other in kept {
@@ -245,10 +250,36 @@ proof fn is_not_missed(solver: Solver, game: Game, next: Int, route: [Buttons]) 
 
 proof fn nothing_wins(solver: Solver, game: Game) {
   require solver.is_sound(game, solver.routes.size), not solver.has_overflowed
-  claim is_unwinnable(game.cartridge, solver.routes[0])
+  claim is_unwinnable(game.cartridge, solver.opening())
 
-  prove every route: Route { not played(game.cartridge, route).has_won } by {
+  no_win_within(game.cartridge, solver.opening())
+  prove every route: Route {
+    if solver.opening().is_prefix_of(route) { not played(game.cartridge, route).has_won }
+  } by {
     is_not_missed(solver, game, solver.routes.size, route)
+  }
+}
+
+// A game stays won, so an opening that hasn't won by its end didn't win on the way.
+proof fn no_win_within(cartridge: Cartridge, opening: [Buttons]) {
+  require not played(cartridge, opening).has_won
+  claim every start: Route {
+    if start.is_prefix_of(opening) { not played(cartridge, start).has_won }
+  } by {
+    if played(cartridge, start).has_won { stays_won(cartridge, opening, start.size, opening.size) }
+  }
+}
+
+proof fn winning_opening_is_best(cartridge: Cartridge, opening: [Buttons], frames: Int) {
+  spec best = opening[..frames]
+
+  require 0 < frames <= opening.size, wins_exactly(cartridge, best)
+
+  claim is_fastest(cartridge, opening, best) and wins_ties(cartridge, opening, best)
+
+  no_win_within(cartridge, opening[..frames - 1])
+  prove every other: Route {
+    if follows(other, opening) and other.size <= frames { other == opening[..other.size] }
   }
 }
 
@@ -288,6 +319,7 @@ proof fn first_win_is_best(solver: Solver, game: Game, parent: Int, buttons: But
   spec best = start + [buttons]
 
   require solver.is_sound(game, parent), parent < solver.routes.size
+  require solver.opening().is_prefix_of(best)
   require not played(game.cartridge, start).has_won, played(game.cartridge, best).has_won
   require every other: Buttons {
     if lane_of(other) < lane_of(buttons) {
@@ -295,11 +327,14 @@ proof fn first_win_is_best(solver: Solver, game: Game, parent: Int, buttons: But
     }
   }
 
-  claim is_fastest(game.cartridge, solver.routes[0], best)
-    and wins_ties(game.cartridge, solver.routes[0], best)
+  claim is_fastest(game.cartridge, solver.opening(), best)
+    and wins_ties(game.cartridge, solver.opening(), best)
 
+  no_win_within(game.cartridge, solver.opening())
   prove every other: Route {
-    if rank(other) < rank(best) { not played(game.cartridge, other).has_won }
+    if solver.opening().is_prefix_of(other) and rank(other) < rank(best) {
+      not played(game.cartridge, other).has_won
+    }
   } by {
     if rank(other) <= rank(start) * lane_count {
       is_not_missed(solver, game, parent, other)
@@ -315,7 +350,11 @@ proof fn first_win_is_best(solver: Solver, game: Game, parent: Int, buttons: But
   }
 
   prove every other: Route {
-    if played(game.cartridge, other).has_won and other.size == best.size { wins_tie(best, other) }
+    if follows(other, solver.opening())
+        and played(game.cartridge, other).has_won
+        and other.size == best.size {
+      wins_tie(best, other)
+    }
   } by {
     lower_rank_wins_tie(best, other)
   }
