@@ -212,7 +212,7 @@ pub spec fn wins_exactly(cartridge: Cartridge, route: [Buttons]) -> Bool {
     and not played(cartridge, route[..route.size - 1]).has_won
 }
 
-pub proof fn stays_won(cartridge: Cartridge, route: [Buttons], won_at: Int, later: Int) {
+proof fn stays_won(cartridge: Cartridge, route: [Buttons], won_at: Int, later: Int) {
   require 0 <= won_at <= later <= route.size, played(cartridge, route[..won_at]).has_won
   decreases later
   claim played(cartridge, route[..later]).has_won

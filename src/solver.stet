@@ -10,7 +10,7 @@ import masks
 import ./archive { Capacity }
 import ./lanes { Game, Lane, Lanes, buttons_in, lane_buttons, lane_count, lane_of }
 import ./machine { Buttons, Cartridge, State }
-import ./route { Route, played, stays_won, wins_exactly }
+import ./route { Route, played, wins_exactly }
 import ./rules { follows, goes_first, is_fastest, is_unwinnable, wins_tie, wins_ties }
 import ./steps { Save, Step, is_save_of }
 import ./visits { Visits, is_among }

@@ -265,8 +265,6 @@ proof fn no_win_within(cartridge: Cartridge, opening: [Buttons]) {
   require not played(cartridge, opening).has_won
   claim every start: Route {
     if start.is_prefix_of(opening) { not played(cartridge, start).has_won }
-  } by {
-    if played(cartridge, start).has_won { stays_won(cartridge, opening, start.size, opening.size) }
   }
 }
 
@@ -278,9 +276,6 @@ proof fn winning_opening_is_best(cartridge: Cartridge, opening: [Buttons], frame
   claim is_fastest(cartridge, opening, best) and wins_ties(cartridge, opening, best)
 
   no_win_within(cartridge, opening[..frames - 1])
-  prove every other: Route {
-    if follows(other, opening) and other.size <= frames { other == opening[..other.size] }
-  }
 }
 
 proof fn shorter_ranks_first(short: [Buttons], long: [Buttons]) {
