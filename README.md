@@ -1,12 +1,13 @@
 # speedrun
 
-A robot that hunts for shortcuts in a console game, knowing only the console's buttons, its memory and a signal that the game is won. It plays about 1.2 million frames, which takes about half a millisecond, and then prints its best route and draws the path. It can also find the fastest route there is, and play a maze of your own.
+A robot that hunts for shortcuts in a console game, knowing only the console's buttons, its memory and a signal that the game is won. It plays about 1.2 million frames, which takes about half a millisecond, and then prints its best route and draws the path. It can also find the fastest route there is, finish an opening of your own, and play a maze of your own.
 
     stet build -o tmp/speedrun
     tmp/speedrun                                     # search
     tmp/speedrun --patched                           # the same, with the game's flaw fixed
     tmp/speedrun search --archive 64                 # hold at most 64 save states, and not 1,024
     tmp/speedrun solve                               # find the fastest route there is
+    tmp/speedrun solve down:8 right+b:10             # find the fastest that opens with these holds
     tmp/speedrun --maze level.txt solve              # any command can play your own maze
     tmp/speedrun replay down:8 right+b:10            # play your own route from power-on
     tmp/speedrun replay $(tmp/speedrun | grep '^ ')  # play the robot's
@@ -79,6 +80,11 @@ If the game can't be won, it prints "No route wins." If its archive is too small
 
 The built-in maze takes 0.4 s. An open room of 64 by 64 with its goal sealed off has 12.6 million states, of which about 410,000 are in the archive at once. That takes 20 s and 600 MB with AVX-512.
 
+### Your own opening
+Give `solve` holds, written as for `replay`, and it plays them from power-on and finds the fastest finish from where they end, with the momentum kept. It prints "Fastest route with this opening, N frames:" and the whole route, opening included. If no finish wins, it prints "No route wins with this opening." and exits with 1. An opening that wins by itself is reported as far as the frame that wins.
+
+Only the state at the opening's end counts against the limit. Playing the opening takes about a second for every 3 million frames.
+
 ## How it's made fast
 src/search.stet is the search written plainly. The command runs src/fast_search.stet, which finds the same route with the same counts.
 
@@ -102,10 +108,13 @@ Of both `search` and `solve`:
 
 Of `solve`:
 - **No inputs win sooner than its route, and it says "No route wins." only when none does.**
-- Its route wins the tie with every other that's as fast.
+- **Given an opening, its route begins with that opening, and no route that does so wins sooner. It says "No route wins with this opening." only when none does.** If the opening wins by itself, the route is the opening up to that frame.
+- Its route wins the tie with every other that's as fast and has the opening, if one was given.
+- The heading is exactly "Fastest route, N frames:", or given an opening, "Fastest route with this opening, N frames:", with "1 frame" for one.
 - It only stops keeping states when its archive is full.
 
 Of `search`:
+- Above its holds it prints a blank line and then exactly "Best route, N frames:", with "1 frame" for one.
 - Playing, adding or dropping one save alters no other that stays.
 - A branch is kept only if it shows a value that no state kept before it showed at that address.
 - No faster win is missed. No hold of 1, 2, 4 or 8 frames from a kept state wins sooner than the reported route, or wins at all if none is reported. The best route never gets slower as the search goes on.
@@ -126,9 +135,10 @@ The plain search, which only tests run, has less proved: a route that it reports
 
 ## What's only tested
 - That the fast search ends with the plain one's very route and counts, which is the `tested` claim in src/editions.stet. So the counts of frames and branches, and which of two equally fast routes is reported, are only tested. The two are compared on generated games and small mazes, and test/plain.stet compares the built program with the plain search at a spread of archive sizes. `slow/every_size.sh` does that at every size that makes a difference, and the gate doesn't run it. The plain search is itself compared with a version that has no save states.
-- That `solve` gets by with a given archive, since the proofs would let it keep a state twice. It's compared with a slow solver on generated games, and with a model of the game's rules on drawn mazes. `slow/open_room.sh` solves the largest room at the default limit, and the gate doesn't run it.
+- That `solve` gets by with a given archive however long the opening is, since the proofs would let it keep a state twice. With and without an opening, it's compared with a slow solver on generated games, and with a model of the game's rules on drawn mazes. `slow/open_room.sh` solves the largest room at the default limit, and the gate doesn't run it.
 - Reading a maze file: which files are refused and why, and that the cartridge has the file's tiles and start.
 - That the robot finishes the built-in maze and finds the slip. The built program's printed routes are replayed.
 - That each instruction does what src/machine.stet's comments say, and that the cartridge follows the rules above.
 - Reading the command line: which maze, edition, archive size and words it gives, and which words are refused.
+- That neighboring frames with the same buttons are written as one hold, of up to 999 frames.
 - The drawing, the number of walls slipped through, the lines of counts, and the advice after a search that fails. test/sweep.sh checks all that's printed at 23 archive sizes against checksums.
