@@ -29,3 +29,21 @@ The first two are open questions in NOTES.md.
 1. **A small archive can lose the shortcut, and a larger one can do worse.** In the original edition, sizes 1 to 9, 14, 15 and 17 find no route, and say so. Sizes 10, 11, 24, 26 and 27 report 217 to 348 frames with no warning, where 12 finds 127. The spec doesn't ask for the fastest route, and the default size isn't affected.
 2. **"Played 1,223,864 frames" counts shared frames again for each branch.** Only 656,320 are worked out.
 3. **A route that ends on the start has no `@`,** as in `replay down:8 up:8`. Tests ask for that, so NOTES.md was corrected and the drawing was left alone.
+
+## 2027-01-06, review of `--maze`, `solve` and openings
+**No bug was found.**
+
+### What was tried
+- A separate model of the game, `search`, `solve` and the drawing. It gave the same output and exit code in 7,000 runs on 1,000 generated mazes with sides of 3 to 64, and in 1,050 more without AVX-512, under valgrind. They mixed both editions, archives from 1 up, and options among the holds. Openings were random, or the start of a found route, and some won by themselves.
+- 12,000 maze files, most of them damaged, cut short, doubled or at the size limits, from a file and from a pipe. Each was accepted or refused as the rules say, with the right line. Also links, a slow pipe, odd file names, and the program's own output as a maze.
+- Odd command lines: bad holds, `--`, repeated options, and numbers at and past their limits.
+- The largest inputs. Open rooms of 64 by 64 took `solve` at most 18 s and 607 MB, with or without an opening. An opening of 10 million frames took 3 s, and one of 100,000 words took 0.5 s.
+
+### What the claims permitted
+These slips were planted in a copy, and passed every proof. The program has neither, and README.md now says that only tests guard against them.
+- `solve` says "Couldn't finish." after one state, with its archive nearly empty.
+- `solve` is handed only the first of the holds that were typed.
+
+### For the owner to decide
+1. **In your own maze, `search`'s default archive can fill up and cost time, with no warning.** In an open room of 64 by 64, with `S` at row and column 33 and `G` in the bottom right corner, it reports 67 frames. With `--archive 100000` it reports 58, as `solve` does. Dropping the oldest save is settled, but a larger archive is only suggested when no route is found.
+2. **An opening that wins before its own end is cut short, with no word of it.** On README.md's small maze, `solve right:1 right+b:2 right+a+b:10 right+b:9 left:5` reports 14 frames for an opening of 27. This is the open question in NOTES.md, and the answer seems right, since the route has to win in exactly the frames claimed.
