@@ -98,27 +98,29 @@ A cartridge has a circuit only if its code has no loops, its indexed stores stay
 A whole run of the default search takes about 2 ms with AVX-512, of which starting the process is about half. The search is about three times as slow with only AVX2, and the plain search is hundreds of times as slow. The compiler decides whether to make the AVX-512 version, so after changing the search, see that `stet build -v` still lists it.
 
 ## What's proved
-These are proved of the code that the command runs, for any maze, both editions and any archive size. "The console" is the plain one in src/machine.stet, which the proofs take as the definition. The main claims are in src/editions.stet and src/main.stet, and src/rules.stet has the terms that they use.
+These are proved of the code that the command runs, for any maze, both editions and any archive size. "The console" is the plain one in src/machine.stet, and the game is the cartridge that src/maze.stet builds. The proofs take those two as the definition. The main claims are in src/editions.stet and src/main.stet, and src/rules.stet has the terms that they use.
 
 Of both `search` and `solve`:
 - **Every reported route wins from power-on, in its last frame and not before.** The heading gives that many frames, and the words under it read back as just that route.
-- **Restoring a state and repeating the same inputs gives identical memory.** A save holds only some bytes, but a branch from it gives what the console would if it played the whole route from power-on.
-- **Branching never alters the parent.** Each branch gives what it would from the untouched parent. A save stays right for as long as it's in the archive.
-- The archive never holds more states than its limit. A dropped state leaves its last hold behind, to rebuild routes from, and is remembered as seen.
+- **Restoring a state and repeating the same inputs gives identical memory.** A save holds only the bytes that a later frame can depend on, but play goes on from it just as it would on the console.
+- **Branching never alters the parent.** Each branch gives what it would from the untouched parent, and a save stays right for as long as it's in the archive.
+- The archive never holds more states than its limit. That doesn't limit memory, since it leaves out the record of what was seen, and the one hold that's kept for each state to rebuild routes from.
 
 Of `solve`:
 - **No inputs win sooner than its route, and it says "No route wins." only when none does.**
 - **Given an opening, its route begins with that opening, and no route that does so wins sooner. It says "No route wins with this opening." only when none does.** If the opening wins by itself, the route is the opening up to that frame.
-- Its route wins the tie with every other that's as fast and has the opening, if one was given.
+- Of equally fast routes (with the opening, if there is one), it reports the one that the rule for ties puts first.
 - The heading is exactly "Fastest route, N frames:", or given an opening, "Fastest route with this opening, N frames:", with "1 frame" for one.
-- It only stops keeping states when its archive is full.
+
+So any answer that `solve` gives is right. That it says "Couldn't finish." only when its archive is too small is only tested.
 
 Of `search`:
 - Above its holds it prints a blank line and then exactly "Best route, N frames:", with "1 frame" for one.
-- Playing, adding or dropping one save alters no other that stays.
 - A branch is kept only if it shows a value that no state kept before it showed at that address.
-- No faster win is missed. No hold of 1, 2, 4 or 8 frames from a kept state wins sooner than the reported route, or wins at all if none is reported. The best route never gets slower as the search goes on.
-- No new value is missed. Each value that such a hold ends with is shown by some kept state, unless the hold wins or starts too late to beat the route.
+- No hold of 1, 2, 4 or 8 frames from a kept state wins sooner than the reported route. If no route is reported, no such hold wins. Other inputs may still win, or win sooner.
+- Each value that such a hold ends with is shown by some kept state, unless the hold wins or starts too late to beat the route.
+
+Those last two leave out a hold if a full archive dropped its state by the frame at which the hold would end. In your own maze, even the default archive can fill up.
 
 Also:
 - A replay stops at the first frame that wins on the console, or else at the route's end. Its verdict says whether it won, and after how many frames.
@@ -128,17 +130,17 @@ Also:
 The plain search, which only tests run, has less proved: a route that it reports wins, its saves are right and stay so, it keeps its limit, and it misses no win or new value in a branch that it tries.
 
 ### Where the proofs stop
-- A win or a value can be missed if a full archive pushed its state out by the frame at which the hold would end.
-- They're about runs that finish. It isn't proved that `search` and `solve` end or that they never panic, though `slow/every_size.sh` runs every search of the built-in maze.
-- That a maze has a circuit isn't proved, but checked as the program is built, or for your own maze, as it runs. That covers loops, the circuit's sizes, the order of its gates and where its stores can land. Only the start and the edition change the code, and a test tries them all.
+- They start once the command line and the maze file have been read. That the maze, the options and the holds are the ones that you gave is only tested.
+- They're about runs that finish. It isn't proved that a command ends or that it never panics, though `slow/every_size.sh` runs every search of the built-in maze.
+- That a maze has a circuit isn't proved, but checked as the program is built, or for your own maze, as it runs. Only the start and the edition change the cartridge's code, and a test tries them all.
 - They're about the source. The vector instructions that the compiler makes from it are only tested, on the processor that runs the scripts.
 
 ## What's only tested
 - That the fast search ends with the plain one's very route and counts, which is the `tested` claim in src/editions.stet. So the counts of frames and branches, and which of two equally fast routes is reported, are only tested. The two are compared on generated games and small mazes, and test/plain.stet compares the built program with the plain search at a spread of archive sizes. `slow/every_size.sh` does that at every size that makes a difference, and the gate doesn't run it. The plain search is itself compared with a version that has no save states.
-- That `solve` gets by with a given archive however long the opening is, since the proofs would let it keep a state twice. With and without an opening, it's compared with a slow solver on generated games, and with a model of the game's rules on drawn mazes. `slow/open_room.sh` solves the largest room at the default limit, and the gate doesn't run it.
+- That `solve` gives an answer whenever its archive is large enough, however long the opening is. With and without an opening, it's compared with a slow solver on generated games, and with a model of the game's rules on drawn mazes. `slow/open_room.sh` solves the largest room at the default limit, and the gate doesn't run it.
 - Reading a maze file: which files are refused and why, and that the cartridge has the file's tiles and start.
 - That the robot finishes the built-in maze and finds the slip. The built program's printed routes are replayed.
 - That each instruction does what src/machine.stet's comments say, and that the cartridge follows the rules above.
-- Reading the command line: which maze, edition, archive size and words it gives, and which words are refused.
+- Reading the command line: which command, maze, edition, archive size and holds it gives, and which words are refused.
 - That neighboring frames with the same buttons are written as one hold, of up to 999 frames.
 - The drawing, the number of walls slipped through, the lines of counts, and the advice after a search that fails. test/sweep.sh checks all that's printed at 23 archive sizes against checksums.
