@@ -47,3 +47,19 @@ These slips were planted in a copy, and passed every proof. The program has neit
 ### For the owner to decide
 1. **In your own maze, `search`'s default archive can fill up and cost time, with no warning.** In an open room of 64 by 64, with `S` at row and column 33 and `G` in the bottom right corner, it reports 67 frames. With `--archive 100000` it reports 58, as `solve` does. Dropping the oldest save is settled, but a larger archive is only suggested when no route is found.
 2. **An opening that wins before its own end is cut short, with no word of it.** On README.md's small maze, `solve right:1 right+b:2 right+a+b:10 right+b:9 left:5` reports 14 frames for an opening of 27. This is the open question in NOTES.md, and the answer seems right, since the route has to win in exactly the frames claimed.
+
+## 2027-01-06, review of exact edges, shaped mazes and the running process
+**No bug was found.** This one looked where the review above didn't.
+
+### What was tried
+In the first four, a new model of the game, `solve` and the drawing gave the same output and exit code as `solve`. Where `search` was run too, its routes won on that model in their last frame.
+- Every start tile of a 64 by 64 maze, in both editions. Each was solved with the smallest archive that should do, and with one less, which always gave "Couldn't finish."
+- 400 openings and replays that run at full speed toward each border, in mazes with a side of 31 to 33, 63 or 64, where a step can wrap around. These and the starts were also run on the build from `stet release`.
+- Eight shapes of 64 by 64, from two starts and in both editions, such as a snake, stairs, rings, pillars and closed rooms that take several slips. The longest route had 4,570 frames. None needed an archive over 410,000, or took over 21 s.
+- 100 mazes of winding corridors, with sides up to 63. Given the start of its own route as an opening, `solve` gave that route again. It did so for every cut of both built-in routes too.
+- `search` on the built-in maze, and on the same maze by `--maze`, at archives of 1 to 300 and six larger ones up to 2^63 - 1. The two printed the same, and each size from 71 up found the 116 frames, as README.md says.
+- The running process: SIGINT, SIGTERM and SIGHUP while reading and while solving, a stop and resume while reading, a maze typed at a terminal, a pipe that stalls twice for over a minute, slow non-blocking output, no environment, a 128 KB stack and one processor.
+- Files far too large. A maze of 10,001 by 10,001 was refused in 0.3 s. A file of nothing but maze symbols is read whole first, so 1 GB of them took 7 s and 1 GB of memory.
+
+### For the owner to decide
+1. **The bare command suggests an option that it refuses.** `speedrun --maze FILE` can end with "A larger --archive may help." Adding `--archive 100000` to that line gives "unknown option --archive (see --help)", and `--help` doesn't list it. It works only after the word `search`, which is how README.md writes it. To see this, take a 64 by 64 room, count from 0, make every twelfth row and column wall, and put `S` at (1, 1) and `G` at (61, 61). `search --archive 100000` then finds 108 frames.
