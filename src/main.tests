@@ -210,6 +210,17 @@ test "a search that fails suggests solve, unless its archive reached the limit" 
   })
 }
 
+// No save is dropped before this is won, so all that were kept are held at once.
+const tiny_maze = "####\n#GS#\n####\n"
+
+test "the state at power-on counts as kept" with scenarios {
+  with_tool(() => {
+    write_file("level.txt", tiny_maze)
+    expect run_command("--maze level.txt").stdout.lines()[1]
+      == "Kept 36 states, at most 36 at once."
+  })
+}
+
 test "a heading says 1 frame for one, and has no comma in its number" with scenarios {
   with_tool(() => {
     write_file("level.txt", "####\n#SG#\n####\n")
