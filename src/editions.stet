@@ -26,6 +26,9 @@ pub fn explore(level: Level, capacity: Capacity) -> Findings {
   claim if result.best is some(best) { wins_exactly(maze.cartridge(level), best) }
   claim result.effort.most_archived <= capacity
 
+  // It never holds more states at once than it kept.
+  claim result.effort.most_archived <= result.effort.kept
+
   // States are kept just if they're new, and the fastest win is reported. See src/rules.stet.
   claim any history: History {
     history.accounts_for(maze.cartridge(level), capacity, result)

@@ -89,7 +89,7 @@ pub spec fn History.accounts_for(
 ) -> Bool {
   opaque
 
-  @kept.size == findings.effort.kept + 1
+  @kept.size == findings.effort.kept
     and are_rightly_kept(cartridge, @kept)
     and (every number in 1..@kept.size { @kept[number - 1].size <= @kept[number].size })
     and every number, parent in @kept {

@@ -58,7 +58,7 @@ test "it reports what a plain search does, within its limit" (seed: u32, capacit
   game = small_game(seed)
   findings = explore(game, capacity)
   expect findings.best == plain_best(game, capacity)
-  expect findings.effort.most_archived <= capacity
+  expect findings.effort.most_archived <= min(capacity, findings.effort.kept)
   if findings.best is some(best) {
     ending = route.replay(game, best, _ => {})
     expect ending.frames == best.size and ending.state.has_won
