@@ -13,6 +13,7 @@ These are for any maze, either edition, and both `search` and `solve`, unless th
 6. The reported route is the fastest win that the robot found.
 7. The robot knows only the buttons, the memory and the win signal. With the default archive, it finishes the built-in maze, and finds the slip through a wall.
 8. No inputs win sooner than the route that `solve` reports, and it says "No route wins." only when none does, whatever the archive's size. With an opening, both speak only of routes with that opening, and the reported route has it too.
+9. The number of states that `search` kept is never less than the number that it held at once. The state at power-on counts as kept.
 
 ## Other rules
 - `search` ends when no branch is left that could win sooner. Its full archive drops the oldest save, with no warning.

@@ -16,7 +16,7 @@ It exits with 0 if the game was won, 1 if it wasn't, and 2 for a bad command lin
 
 ```text
 Played 1,223,864 frames in 337,856 branches.
-Kept 1,398 states, at most 217 at once.
+Kept 1,399 states, at most 217 at once.
 
 Best route, 116 frames:
   down+a:3 right+a:1 right+a+b:5 down+a:4 left+a:2 left+a+b:4
@@ -116,6 +116,7 @@ So any answer that `solve` gives is right. That it says "Couldn't finish." only 
 
 Of `search`:
 - Above its holds it prints a blank line and then exactly "Best route, N frames:", with "1 frame" for one.
+- It never holds more states at once than it kept. The state at power-on counts as kept.
 - A branch is kept only if it shows a value that no state kept before it showed at that address.
 - No hold of 1, 2, 4 or 8 frames from a kept state wins sooner than the reported route. If no route is reported, no such hold wins. Other inputs may still win, or win sooner.
 - Each value that such a hold ends with is shown by some kept state, unless the hold wins or starts too late to beat the route.

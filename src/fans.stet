@@ -52,6 +52,7 @@ pub type Fans {
 }
   claim @first_number <= @saves.size == @routes.size
   claim @saves.size - @first_number + @free_slots.size == @winners.size <= @capacity
+  claim @winners.size <= @saves.size
   claim @inputs.size == @winners.size * @input_count and @input_count <= circuit.max_cells
   claim are_linked(@saves, @routes)
   claim are_apart(@saves, @first_number, @free_slots, @winners.size)

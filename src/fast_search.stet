@@ -29,7 +29,7 @@ const longest_stretch = longest_hold / 2
 // For speed, pass a constant game, and call this from a `simd fn`.
 pub inline fn explore(game: Game, capacity: Capacity) -> Findings {
   claim if result.best is some(best) { wins_exactly(game.cartridge, best) }
-  claim result.effort.most_archived <= capacity
+  claim result.effort.most_archived <= min(capacity, result.effort.kept)
   claim any history: History { history.accounts_for(game.cartridge, capacity, result) }
 
   var robot = Robot { fans: Fans.new(capacity, game.circuit.inputs.size), sieve: Sieve.new() }
@@ -102,7 +102,7 @@ fn Robot.findings(self) -> Findings {
   effort = Effort {
     frames: @frames,
     branches: @branches,
-    kept: @fans.next_number() - 1,
+    kept: @fans.next_number(),
     most_archived: @fans.largest_size(),
   }
 

@@ -114,7 +114,7 @@ test "a runner's own maze is searched" with scenarios {
     write_file("level.txt", winding_maze)
     stdout = """
       Played 361,446 frames in 96,896 branches.
-      Kept 379 states, at most 111 at once.
+      Kept 380 states, at most 111 at once.
 
       Best route, 42 frames:
         up+a:2 right+a:1 right+a+b:6 right+b:2 down+a:3 left+a:2
@@ -201,7 +201,7 @@ test "a search that fails suggests solve, unless its archive reached the limit" 
 
     stdout = """
       Played 96,960 frames in 25,856 branches.
-      Kept 100 states, at most 74 at once.
+      Kept 101 states, at most 74 at once.
       Found no winning route. {advice}
 
       """

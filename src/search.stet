@@ -23,7 +23,7 @@ pub const button_choices: List<Buttons> =
 pub data Effort {
   frames: Size = 0,
   branches: Size = 0,
-  kept: Size = 0,           // branches that showed something new
+  kept: Size = 0,           // power-on, and the branches that showed something new
   most_archived: Size = 0,  // saves that were held at one time
 }
 
@@ -55,7 +55,7 @@ fn Robot.new(capacity: Capacity) -> Robot {
   start = Save { state: machine.power_on(), route: [] }
   _ = seen.record(start.state.memory)
   archive.add(start)
-  Robot { archive, seen, effort: Effort { most_archived: 1 } }
+  Robot { archive, seen, effort: Effort { kept: 1, most_archived: 1 } }
 }
 
 // A hold that's cut short by a win can beat one that was tried earlier, so the first win isn't the

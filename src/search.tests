@@ -2,7 +2,7 @@ import ./samples { SmallCapacity, game_of, race, small_game, small_game_addresse
 
 test "a win counts even if the memory shows nothing new" {
   findings = explore(game_of([:read_buttons, :add_number(256 - 37)]), 1)
-  expect findings.best == [37] and findings.effort.kept == 0
+  expect findings.best == [37] and findings.effort.kept == 1
 }
 
 test "a game that can't be won ends the search once nothing is new" {
@@ -11,7 +11,7 @@ test "a game that can't be won ends the search once nothing is new" {
 
   // Each choice of buttons but none at all is kept. With power-on, that makes 64 saves.
   expect findings.effort
-    == Effort { frames: 64 * 64 * 15, branches: 64 * 64 * 4, kept: 63, most_archived: 64 }
+    == Effort { frames: 64 * 64 * 15, branches: 64 * 64 * 4, kept: 64, most_archived: 64 }
 }
 
 test "a later win replaces the best one only if it's faster" {

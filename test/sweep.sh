@@ -20,27 +20,27 @@ done > checksums
 
 # Each line has an archive size, and the checksums for the original and the patched edition.
 diff - checksums <<END
-1 4158145837 83094824
-2 2274019959 1956733554
-3 510135895 4101499433
-5 516573206 800989985
-8 2916298971 3046923911
-16 3686294111 1832364905
-32 4003109839 2314836896
-48 4283457865 2717690232
-64 845930727 2416130891
-80 3628111273 2382077646
-96 412884316 617323150
-112 2541181936 2999597079
-128 2157706055 2999597079
-144 1359887150 2999597079
-160 1371549204 2999597079
-176 628998704 2999597079
-192 1391512374 2999597079
-208 3095818926 2999597079
-224 422815353 2999597079
-240 422815353 2999597079
-256 422815353 2999597079
-1024 422815353 2999597079
-9000000000000000000 422815353 2999597079
+1 750396373 4158145837
+2 2520199119 2274019959
+3 3980633682 3855224721
+5 3991003155 1040434841
+8 1593350366 3805687263
+16 75709466 1478938763
+32 2633669774 3244419331
+48 2000101262 1038316698
+64 4098895014 2192576883
+80 3415009707 2534862206
+96 517919978 913879222
+112 3476594754 1148444681
+128 3637772533 1148444681
+144 155304092 1148444681
+160 3706638781 1148444681
+176 3450719974 1148444681
+192 180301956 1148444681
+208 3771304220 1148444681
+224 1098669515 1148444681
+240 1098669515 1148444681
+256 1098669515 1148444681
+1024 1098669515 1148444681
+9000000000000000000 1098669515 1148444681
 END

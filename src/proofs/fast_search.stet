@@ -328,7 +328,7 @@ spec fn Robot.has_no_stale_save(self, frame: Int) -> Bool {
 }
 
 spec fn Robot.reports(self, findings: Findings) -> Bool {
-  findings.effort.kept == @fans.routes.size - 1
+  findings.effort.kept == @fans.routes.size
     and findings.effort.most_archived == @fans.largest_size()
     and if @best is some(win) {
       findings.best is some(best) and best == win.last_hold.route(@fans.routes)
