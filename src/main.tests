@@ -221,6 +221,29 @@ test "the state at power-on counts as kept" with scenarios {
   })
 }
 
+const filled_up = "The archive filled up. A larger --archive may find a faster route."
+
+test "an archive has filled up once it reaches its limit" with scenarios {
+  with_tool(() => {
+    write_file("level.txt", tiny_maze)
+    (limit, warning) = each((36, "{filled_up}\n"), (37, ""))
+    stdout = """
+      Played 14,628 frames in 6,336 branches.
+      Kept 36 states, at most 36 at once.
+      {warning}
+      Best route, 2 frames:
+        left+a:2
+
+      ████████
+      ██G S ██
+      ████████
+      Won in 2 frames, slipping through no walls.
+
+      """
+    expect run_command("--maze level.txt search --archive {limit}") == CommandResult { stdout }
+  })
+}
+
 test "a heading says 1 frame for one, and has no comma in its number" with scenarios {
   with_tool(() => {
     write_file("level.txt", "####\n#SG#\n####\n")
