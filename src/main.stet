@@ -98,13 +98,26 @@ fn read_layout(path: Path) -> Layout {
   layout.parse(file)
 }
 
+const full_warning = "The archive filled up. A larger --archive may find a faster route."
+
 fn show_search(level: Level, capacity: Capacity) -> u8 {
   claim before show_route(_, shown) { wins_exactly(maze.cartridge(level), shown) }
   claim before show_replay(replayed, inputs) {
     replayed == level and last show_route(_, shown) returned _ and shown == inputs
   }
 
-  // Below the counts come a blank line, exactly this heading and the holds, and then the replay.
+  // A route comes with a warning just if the archive had no room to spare.
+  claim before show_route(_, _) {
+    last editions.explore(_, _) returned findings
+      and io.printed() is some(printed)
+      and if findings.effort.most_archived < capacity {
+        printed.ends_with(" at once.\n\n")
+      } else {
+        printed.ends_with(" at once.\n{full_warning}\n\n")
+      }
+  }
+
+  // Then come a blank line, exactly this heading and the holds, and the replay.
   claim before show_replay(_, best) {
     io.printed() is some(printed) and printed.ends_with("\n\n" + listing("Best route", best))
   }

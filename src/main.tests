@@ -1,6 +1,7 @@
 // These tests run the real main on a simulated machine.
 import server/scenarios { CommandResult, run_command, write_file }
 import ./layout
+import ./samples { SmallCapacity, drawn_maze }
 
 fn with_tool(scene: fn()) { scenarios.run(main, autostart: false, scene) }
 
@@ -241,6 +242,31 @@ test "an archive has filled up once it reaches its limit" with scenarios {
 
       """
     expect run_command("--maze level.txt search --archive {limit}") == CommandResult { stdout }
+  })
+}
+
+// The most states that a search says it held at once.
+fn most_held(result: CommandResult) -> Int {
+  count = result.stdout.lines()[1].words().get(5) else panic("there's no line of counts")
+  count.replace(",", "").to_int() else panic("that isn't a count")
+}
+
+test "a route with no warning is what any larger archive would print" (
+  is_patched: Bool,
+  seed: u32,
+  small: SmallCapacity,
+) with scenarios {
+  with_tool(() => {
+    write_file("level.txt", drawn_maze(seed, 6).rows.join("\n"))
+    search = "{if is_patched { "--patched" } else { "" }} --maze level.txt search --archive"
+    unlimited = run_command("{search} {Int.max_value()}")
+    needed = most_held(unlimited)
+    for limit in [small, needed - 1, needed, needed + 1] {
+      result = run_command("{search} {limit}")
+      is_warned = result.stdout.contains(filled_up)
+      if result.exit_code == 0 and not is_warned { expect result == unlimited }
+      expect is_warned == (result.exit_code == 0 and limit <= needed)
+    }
   })
 }
 
