@@ -14,9 +14,10 @@ These are for any maze, either edition, and both `search` and `solve`, unless th
 7. The robot knows only the buttons, the memory and the win signal. With the default archive, it finishes the built-in maze, and finds the slip through a wall.
 8. No inputs win sooner than the route that `solve` reports, and it says "No route wins." only when none does, whatever the archive's size. With an opening, both speak only of routes with that opening, and the reported route has it too.
 9. The number of states that `search` kept is never less than the number that it held at once. The state at power-on counts as kept.
+10. Whenever `search` reports a route without saying that its archive filled up, no larger archive would change what it prints.
 
 ## Other rules
-- `search` ends when no branch is left that could win sooner. Its full archive drops the oldest save, with no warning.
+- `search` ends when no branch is left that could win sooner. Its full archive drops the oldest save.
 - "Played" counts each branch in full, even where a longer hold goes on from a shorter one.
 - `search` looks for new values only where a hold ends without winning. A value that comes and goes within a hold hasn't been seen.
 - A win counts even if its memory shows nothing new. It isn't saved, since the console stops there.

@@ -69,7 +69,9 @@ There are 3 to 64 rows, all of one length from 3 to 64. The whole border is wall
 ## The search
 The robot restores each save, and holds each of the 64 choices of buttons for 8, 4, 2 and 1 frames. It saves the result only if some address shows a value that was never seen there before. Branches are tried in order of the frame at which they end, so each value is credited to the quickest branch that shows it. A save is dropped once all of its branches have been tried, or when it's the oldest in a full archive. The search ends when no branch is left that could win sooner. Its route needn't be the fastest possible.
 
-A small archive can give a much slower route, or none, and a slightly larger one isn't always better. In the built-in maze, any size from 71 up finds the 116 frames. In other mazes the search may be far from the fastest route, or find none. If it finds none and its archive never reached the limit, it suggests `solve`.
+A small archive can give a much slower route, or none, and a slightly larger one isn't always better. In the built-in maze, any size from 71 up finds the 116 frames. In other mazes the search may be far from the fastest route, or find none. If it finds none, it suggests a larger archive if its own reached the limit, and otherwise `solve`.
+
+If it finds a route and its archive reached the limit, it prints "The archive filled up. A larger --archive may find a faster route." under the counts. Without that line, no larger archive would change what it prints.
 
 ## Solve
 `solve` (src/solver.stet) tries every choice of buttons in every frame, breadth first, and keeps each state that it hasn't seen. Two states count as one if they agree on all the memory that a later frame can depend on. It finds 108 frames in the built-in maze, or 293 with the flaw patched.
@@ -116,6 +118,7 @@ So any answer that `solve` gives is right. That it says "Couldn't finish." only 
 
 Of `search`:
 - Above its holds it prints a blank line and then exactly "Best route, N frames:", with "1 frame" for one.
+- Between the counts and that blank line, it prints a warning just if the number of states that it held at once reached the limit.
 - It never holds more states at once than it kept. The state at power-on counts as kept.
 - A branch is kept only if it shows a value that no state kept before it showed at that address.
 - No hold of 1, 2, 4 or 8 frames from a kept state wins sooner than the reported route. If no route is reported, no such hold wins. Other inputs may still win, or win sooner.
@@ -138,10 +141,11 @@ The plain search, which only tests run, has less proved: a route that it reports
 
 ## What's only tested
 - That the fast search ends with the plain one's very route and counts, which is the `tested` claim in src/editions.stet. So the counts of frames and branches, and which of two equally fast routes is reported, are only tested. The two are compared on generated games and small mazes, and test/plain.stet compares the built program with the plain search at a spread of archive sizes. `slow/every_size.sh` does that at every size that makes a difference, and the gate doesn't run it. The plain search is itself compared with a version that has no save states.
+- That no larger archive would change a route that has no warning, or anything printed with it. That's tried on drawn mazes.
 - That `solve` gives an answer whenever its archive is large enough, however long the opening is. With and without an opening, it's compared with a slow solver on generated games, and with a model of the game's rules on drawn mazes. `slow/open_room.sh` solves the largest room at the default limit, and the gate doesn't run it.
 - Reading a maze file: which files are refused and why, and that the cartridge has the file's tiles and start.
 - That the robot finishes the built-in maze and finds the slip. The built program's printed routes are replayed.
 - That each instruction does what src/machine.stet's comments say, and that the cartridge follows the rules above.
 - Reading the command line: which command, maze, edition, archive size and holds it gives, and which words are refused.
 - That neighboring frames with the same buttons are written as one hold, of up to 999 frames.
-- The drawing, the number of walls slipped through, the lines of counts, and the advice after a search that fails. test/sweep.sh checks all that's printed at 23 archive sizes against checksums.
+- The drawing, the number of walls slipped through, the lines of counts, the warning's words, and the advice after a search that fails. test/sweep.sh checks all that's printed at 23 archive sizes against checksums.

@@ -140,13 +140,14 @@ fn show_search(level: Level, capacity: Capacity) -> u8 {
   Console.print(
     "Kept {effort.kept.with_commas()} states, at most {effort.most_archived.with_commas()} at once."
   )
+  was_full = effort.most_archived == capacity
   best = findings.best else {
-    was_full = effort.most_archived == capacity
     advice = if was_full { "A larger --archive may help." } else { "Try solve." }
     Console.print("Found no winning route. {advice}")
     return exit_not_won
   }
 
+  if was_full { Console.print(full_warning) }
   Console.print("")
   show_route("Best route", best)
   show_replay(level, best)

@@ -25,19 +25,19 @@ diff - checksums <<END
 3 3980633682 3855224721
 5 3991003155 1040434841
 8 1593350366 3805687263
-16 75709466 1478938763
-32 2633669774 3244419331
-48 2000101262 1038316698
-64 4098895014 2192576883
-80 3415009707 2534862206
-96 517919978 913879222
-112 3476594754 1148444681
-128 3637772533 1148444681
-144 155304092 1148444681
-160 3706638781 1148444681
-176 3450719974 1148444681
-192 180301956 1148444681
-208 3771304220 1148444681
+16 2281535086 2333292598
+32 4116675949 2669340764
+48 245486273 3500341615
+64 1513208321 3980609978
+80 1595803933 1326948433
+96 298786320 2291490447
+112 1875585394 1148444681
+128 1631412461 1148444681
+144 2580771802 1148444681
+160 855603586 1148444681
+176 1954250150 1148444681
+192 2536849261 1148444681
+208 2138517643 1148444681
 224 1098669515 1148444681
 240 1098669515 1148444681
 256 1098669515 1148444681
