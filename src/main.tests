@@ -270,6 +270,59 @@ test "a route with no warning is what any larger archive would print" (
   })
 }
 
+test "a search takes --archive before its command, or with none" with scenarios {
+  with_tool(() => {
+    write_file("level.txt", tiny_maze)
+    expect run_command("--maze level.txt --archive 36")
+      == run_command("--maze level.txt search --archive 36")
+    expect run_command("--archive 37 --maze level.txt search")
+      == run_command("--maze level.txt search --archive 37")
+
+    write_file("level.txt", walled_off_maze)
+    stdout = """
+      Played 96,960 frames in 25,856 branches.
+      Kept 101 states, at most 74 at once.
+      Found no winning route. A larger --archive may help.
+
+      """
+    expect run_command("--patched --archive 74 --maze level.txt")
+      == CommandResult { exit_code: 1, stdout }
+  })
+}
+
+test "solve takes --archive before its command, and the last one counts" with scenarios {
+  with_tool(() => {
+    expect run_command("--archive 1 solve down:8")
+      == CommandResult { exit_code: 1, stdout: "Couldn't finish. Try a larger --archive.\n" }
+
+    write_file("level.txt", walled_off_maze)
+    result = run_command("--archive 1 --maze level.txt solve --archive 5000")
+    expect result.exit_code == 0 and result == run_command("--maze level.txt solve")
+  })
+}
+
+test "replay refuses --archive, before it reads the maze" with scenarios {
+  with_tool(() => {
+    result = run_command(
+      each(
+        "--archive 5 replay down:8",
+        "replay --archive 5 down:8",
+        "--patched replay down:8 --archive=1024",
+        "--maze lost.txt replay --archive 5",
+      )
+    )
+    expect result.exit_code == 2 and result.stdout == "" and result.stderr.contains("--archive")
+  })
+}
+
+test "--help lists --archive with both defaults" with scenarios {
+  with_tool(() => {
+    help = run_command("--help").stdout
+    line = help.lines().first_where(line => line.contains("--archive STATES")) else ""
+    expect line.contains("search (1024 by default)") and line.contains("solve (2000000 by default)")
+  })
+}
+
 test "a heading says 1 frame for one, and has no comma in its number" with scenarios {
   with_tool(() => {
     write_file("level.txt", "####\n#SG#\n####\n")
