@@ -1,4 +1,5 @@
 // These tests run the real main on a simulated machine.
+import random
 import server/scenarios { CommandResult, run_command, write_file }
 import ./layout
 import ./samples { SmallCapacity, drawn_maze }
@@ -320,6 +321,54 @@ test "--help lists --archive with both defaults" with scenarios {
     help = run_command("--help").stdout
     line = help.lines().first_where(line => line.contains("--archive STATES")) else ""
     expect line.contains("search (1024 by default)") and line.contains("solve (2000000 by default)")
+  })
+}
+
+fn options_named(text: Str) -> Set<Text> {
+  words = text.words().filter(word => word.starts_with("--"))
+  Set.of(words.map(word => copy word.trim_suffix(".")))
+}
+
+test "--help lists every option that a command's help or advice names" with scenarios {
+  with_tool(() => {
+    write_file("level.txt", tiny_maze)
+    named = options_named(
+      run_command(
+        each(
+          "search --help",
+          "solve --help",
+          "replay --help",
+          "search --archive 1",
+          "solve --archive 1",
+          "--maze level.txt search --archive 36",
+        )
+      ).stdout
+    )
+    expect not named.is_empty() and options_named(run_command("--help").stdout).has_all(named)
+  })
+}
+
+test "options mean the same wherever they stand, and the last --archive counts" (
+  seed: u32,
+  first: SmallCapacity,
+  last: SmallCapacity,
+) with scenarios {
+  with_tool(() => {
+    write_file("level.txt", tiny_maze)
+    var rng = random.new(seed)
+    command = each("", "search", "solve", "solve right:1 left:1")
+    var parts = command.words().map(word => copy word)
+    for option in ["--patched", "--maze level.txt"] {
+      parts.insert(rng.below(parts.size + 1), option)
+    }
+
+    last_at = rng.below(parts.size + 1)
+    parts.insert(last_at, "--archive {last}")
+    if rng.chance(0.5) { parts.insert(rng.below(last_at + 1), "--archive {first}") }
+
+    spelled_out = if command.is_empty() { "search" } else { command }
+    expected = run_command("--patched --maze level.txt {spelled_out} --archive {last}")
+    expect expected.stderr == "" and run_command(parts.join(" ")) == expected
   })
 }
 
