@@ -5,7 +5,7 @@ A robot that hunts for shortcuts in a console game, knowing only the console's b
     stet build -o tmp/speedrun
     tmp/speedrun                                     # search
     tmp/speedrun --patched                           # the same, with the game's flaw fixed
-    tmp/speedrun search --archive 64                 # hold at most 64 save states, and not 1,024
+    tmp/speedrun --archive 64                        # hold at most 64 save states, and not 1,024
     tmp/speedrun solve                               # find the fastest route there is
     tmp/speedrun solve down:8 right+b:10             # find the fastest that opens with these holds
     tmp/speedrun --maze level.txt solve              # any command can play your own maze
@@ -13,6 +13,8 @@ A robot that hunts for shortcuts in a console game, knowing only the console's b
     tmp/speedrun replay $(tmp/speedrun | grep '^ ')  # play the robot's
 
 It exits with 0 if the game was won, 1 if it wasn't, and 2 for a bad command line or maze file. `right+b:10` holds right and B for 10 frames, and `wait:2` holds nothing for 2.
+
+Options may stand before the command or after it, and with no command it searches. If `--archive` is given twice, the last one counts. `replay` has no archive, and refuses that option.
 
 ```text
 Played 1,223,864 frames in 337,856 branches.

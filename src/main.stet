@@ -1,5 +1,5 @@
-// speedrun [--patched] [--maze FILE]
-//   [search [--archive N] | solve [--archive N] [HOLD...] | replay HOLD...]
+// speedrun [--patched] [--maze FILE] [--archive N] [search | solve [HOLD...]]
+// speedrun [--patched] [--maze FILE] replay HOLD...
 import cli
 import io
 import ./archive { Capacity }
@@ -13,25 +13,23 @@ import ./rules { is_fastest, is_unwinnable, wins_ties }
 data Options {
   patched: Bool,    // play the edition whose collision flaw is fixed
   maze: cli.File?,  // play this maze, whose lines are rows of #, ., S and G
+  // the most save states to hold at once in search (1024 by default) or solve (2000000 by default),
+  // but not in replay
+  archive: Capacity?,
   command: Command?,
-}
+} where archive is none or command is not some(:replay(_)), "replay doesn't take --archive"
 
 type Command =
-  | search(SearchOptions)                   // look for a route, which is the default
-  | solve(holds: List<Text>, SolveOptions)  // find the fastest route there is, after any holds
-  | replay(holds: List<Text>)               // play holds such as right+b:8 from power-on
+  | search                     // look for a route, which is the default
+  | solve(holds: List<Text>)   // find the fastest route there is, after any holds
+  | replay(holds: List<Text>)  // play holds such as right+b:8 from power-on
 
-data SearchOptions {
-  archive: Capacity = 1024,  // the most save states to hold at once
+Options is cli.Cli {
+  maze as "--maze FILE", archive as "--archive STATES", command as "COMMAND"
 }
 
-data SolveOptions {
-  archive: Capacity = 2_000_000,  // the most save states to hold at once
-}
-
-Options is cli.Cli { maze as "--maze FILE", command as "COMMAND" }
-SearchOptions is cli.Cli { archive as "--archive STATES" }
-SolveOptions is cli.Cli { archive as "--archive STATES" }
+const default_search_archive: Capacity = 1024
+const default_solve_archive: Capacity = 2_000_000
 
 const exit_won: u8 = 0
 const exit_not_won: u8 = 1
@@ -78,9 +76,10 @@ fn run_options() -> u8 {
     }
   }
 
-  match options.command else :search(SearchOptions {}) {
-    :search(limits) => show_search(level, limits.archive)
-    :solve(holds, limits) => show_solve(level, route.from_words(holds), limits.archive)
+  match options.command else :search {
+    :search => show_search(level, options.archive else default_search_archive)
+    :solve(holds) =>
+      show_solve(level, route.from_words(holds), options.archive else default_solve_archive)
     :replay(holds) => show_replay(level, route.from_words(holds))
   } catch e {
     io.report(exit_bad_usage, "speedrun: {e}")

@@ -321,6 +321,9 @@ test "--help lists --archive with both defaults" with scenarios {
     help = run_command("--help").stdout
     line = help.lines().first_where(line => line.contains("--archive STATES")) else ""
     expect line.contains("search (1024 by default)") and line.contains("solve (2000000 by default)")
+
+    // The help's numbers are written by hand.
+    expect default_search_archive == 1024 and default_solve_archive == 2_000_000
   })
 }
 
