@@ -182,6 +182,20 @@ test "a bad maze is refused, with its file and its fault" with scenarios {
   })
 }
 
+test "a file of more than 1,000,000 bytes is too large to be a maze" with scenarios {
+  with_tool(() => {
+    (rows, more, fault) = each(
+      (70, "", "a maze has 3 to 64 rows, but this has 70"),
+      (200_000, "", "a maze has 3 to 64 rows, but this has 200000"),
+      (200_000, "#", "too large to be a maze"),
+    )
+
+    write_file("level.txt", "####\n#GS#\n" + "####\n".repeat(rows - 2) + more)
+    expect run_command("--maze level.txt")
+      == CommandResult { exit_code: 2, stderr: "speedrun: level.txt: {fault}\n" }
+  })
+}
+
 test "a maze that can't be read is refused" with scenarios {
   with_tool(() => {
     expect run_command("--maze lost.txt")
