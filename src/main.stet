@@ -35,6 +35,11 @@ const exit_won: u8 = 0
 const exit_not_won: u8 = 1
 const exit_bad_usage: u8 = 2
 
+// Nothing reads on in a file or a pipe once it has had more than 1,000,000 bytes of it.
+claim before io.Reader.next(input) { input.position() <= 1_000_000 }
+claim never uses files except [io.reader, io.Reader.next]
+claim never uses Stdin except [io.Reader.next]
+
 fn main() -> u8 {
   // However the command line is read, the exit code is the command's own.
   claim every show_search(_, _) returned code { result == code }

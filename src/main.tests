@@ -196,6 +196,36 @@ test "a file of more than 1,000,000 bytes is too large to be a maze" with scenar
   })
 }
 
+test "a file is too large just if it goes on after 1,000,000 bytes that a maze may have"
+    with scenarios {
+  with_tool(() => {
+    size = each(1_000_000, 1_000_001, 1_200_000)
+    var file = ("#".repeat(49) + "\n").repeat(24_000).into_bytes()
+    file.truncate(size)
+
+    // A lone CR makes a bad row, though it's a byte that a maze may have.
+    has_lone_cr = each(false, true)
+    if has_lone_cr { file[70] = '\r' }
+    stray_at = each(170, 999_999, 1_000_000, Int.max_value())
+    if stray_at < size { file[stray_at] = 'x' }
+
+    bad_symbol = "a row may only have the symbols #, ., S and G"
+    fault = if size > 1_000_000 and stray_at >= 1_000_000 {
+      "too large to be a maze"
+    } else if has_lone_cr {
+      "line 2: {bad_symbol}"
+    } else if stray_at < size {
+      "line {stray_at / 50 + 1}: {bad_symbol}"
+    } else {
+      "a maze has 3 to 64 rows, but this has 20000"
+    }
+
+    write_file("level.txt", file)
+    expect run_command("--maze level.txt")
+      == CommandResult { exit_code: 2, stderr: "speedrun: level.txt: {fault}\n" }
+  })
+}
+
 test "a maze that can't be read is refused" with scenarios {
   with_tool(() => {
     expect run_command("--maze lost.txt")
