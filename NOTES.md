@@ -28,7 +28,7 @@ These are for any maze, either edition, and both `search` and `solve`, unless th
 - Once a new state doesn't fit in `solve`'s archive, it keeps no more, but still branches from the saves that it has. A win from one of those is sure to be the right answer. Without one, it couldn't finish.
 - The robot uses no randomness, so the same options always print the same thing.
 - A route's heading has no comma in its number, as in "Best route, 1200 frames:", though the verdict has one.
-- A maze file's bad row is reported before a wrong number of rows, or a missing `S` or `G`. A blank line is a row, even at the end. A byte-order mark is a bad symbol, and so is a CR with no LF after it.
+- Unless a maze file is too large, its bad row is reported before a wrong number of rows, or a missing `S` or `G`. A blank line is a row, even at the end. A byte-order mark is a bad symbol, and so is a CR with no LF after it.
 - If `--maze` is given twice, the last one counts. It refuses `-`, but takes /dev/stdin or a pipe.
 - A replay stops at the frame that wins, and ignores any holds after it.
 - One word holds buttons for 1 to 999 frames. A longer hold takes several words.

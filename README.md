@@ -68,6 +68,8 @@ The flaw is that the game only looks for a wall where a step lands, so a 5-pixel
 
 There are 3 to 64 rows, all of one length from 3 to 64. The whole border is wall, and there's exactly one `S` and at least one `G`. Landing on any `G` wins, and jumping over one doesn't. Any other file is refused, with its name, its fault and the line of its first bad row.
 
+A file or pipe of more than 1,000,000 bytes is refused as "too large to be a maze", without being read to its end. But if its first 1,000,000 bytes hold anything other than those four symbols, CR and LF, it's refused for its first bad row.
+
 ## The search
 The robot restores each save, and holds each of the 64 choices of buttons for 8, 4, 2 and 1 frames. It saves the result only if some address shows a value that was never seen there before. Branches are tried in order of the frame at which they end, so each value is credited to the quickest branch that shows it. A save is dropped once all of its branches have been tried, or when it's the oldest in a full archive. The search ends when no branch is left that could win sooner. Its route needn't be the fastest possible.
 
@@ -131,12 +133,13 @@ Those last two leave out a hold if a full archive dropped its state by the frame
 Also:
 - A replay stops at the first frame that wins on the console, or else at the route's end. Its verdict says whether it won, and after how many frames.
 - Each command exits with 0 if the game was won, and with 1 if it wasn't.
+- Once more than 1,000,000 bytes have been taken from a file or pipe, no more are asked for.
 - Whenever a cartridge has a circuit, that gives the console's next state, for any memory and any buttons.
 
 The plain search, which only tests run, has less proved: a route that it reports wins, its saves are right and stay so, it keeps its limit, and it misses no win or new value in a branch that it tries.
 
 ### Where the proofs stop
-- They start once the command line and the maze file have been read. That the maze, the options and the holds are the ones that you gave is only tested.
+- Apart from the limit on reading, they start once the command line and the maze file have been read. That the maze, the options and the holds are the ones that you gave is only tested.
 - They're about runs that finish. It isn't proved that a command ends or that it never panics, though `slow/every_size.sh` runs every search of the built-in maze.
 - That a maze has a circuit isn't proved, but checked as the program is built, or for your own maze, as it runs. Only the start and the edition change the cartridge's code, and a test tries them all.
 - They're about the source. The vector instructions that the compiler makes from it are only tested, on the processor that runs the scripts.

@@ -2,6 +2,7 @@
 
 const min_side = 3
 const max_side = 64
+pub const max_file_size = 1_000_000
 
 const symbols = ascii_set("#.SG")
 pub const file_bytes = ascii_set("#.SG\r\n")
@@ -43,7 +44,7 @@ const built_in_file = """
   """
 
 // What's wrong with a file. Lines are counted from 1.
-pub type BadMaze = row(line: Int, fault: RowFault) | row_count(Int) | no_start | no_goal
+pub type BadMaze = row(line: Int, fault: RowFault) | row_count(Int) | no_start | no_goal | too_large
 
 pub table RowFault | message: LogLine {
   symbol           | "a row may only have the symbols #, ., S and G"
@@ -60,12 +61,18 @@ BadMaze is Shown {
       :row_count(count) => "a maze has {min_side} to {max_side} rows, but this has {count}"
       :no_start => "there's no S to start on"
       :no_goal => "there's no G to win on"
+      :too_large => "too large to be a maze"
     }
   }
 }
 
-// A bad row is reported before any fault of the whole maze.
+// A file that's over the limit is too large, unless a byte within the limit is one that no maze
+// has. Otherwise a bad row is reported before any fault of the whole maze.
 pub fn parse(file: [u8]) -> Layout {
+  if file.size > max_file_size and file[..max_file_size].all(byte => file_bytes.has(byte)) {
+    fail BadMaze.too_large
+  }
+
   var rows = List<Text>(), start: Tile? = none, count = 0
   var rest = file
   while not rest.is_empty() {

@@ -91,11 +91,13 @@ fn run_options() -> u8 {
   }
 }
 
-// Reading stops after a byte that no maze has, so a wrong file is refused however long it is.
+// Reading stops past the limit, or after a byte that no maze has, since what follows can't change
+// why the file is refused.
 fn read_layout(path: Path) -> Layout {
   var reader = io.reader(path), file = List<u8>()
   while reader.next() is some(chunk) {
     file.extend(chunk)
+    if file.size > layout.max_file_size { break }
     if not chunk.all(byte => layout.file_bytes.has(byte)) { break }
   }
 
