@@ -1,7 +1,7 @@
 # Notes
 
 ## Open questions
-- **What if an opening wins before its own end?** The ticket counts the opening's frames plus the finish's, but that time would break rule 2, since the console stops at the win. So `solve` reports the opening up to the frame that wins, and ignores the rest, as a replay does.
+None.
 
 ## Rules that must always hold
 These are for any maze, either edition, and both `search` and `solve`, unless they say otherwise.

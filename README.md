@@ -87,7 +87,7 @@ If the game can't be won, it prints "No route wins." If its archive is too small
 The built-in maze takes 0.4 s. An open room of 64 by 64 with its goal sealed off has 12.6 million states, of which about 410,000 are in the archive at once. That takes 20 s and 600 MB with AVX-512.
 
 ### Your own opening
-Give `solve` holds, written as for `replay`, and it plays them from power-on and finds the fastest finish from where they end, with the momentum kept. It prints "Fastest route with this opening, N frames:" and the whole route, opening included. If no finish wins, it prints "No route wins with this opening." and exits with 1. An opening that wins by itself is reported as far as the frame that wins.
+Give `solve` holds, written as for `replay`, and it plays them from power-on and finds the fastest finish from where they end, with the momentum kept. It prints "Fastest route with this opening, N frames:" and the whole route, opening included. If no finish wins, it prints "No route wins with this opening." and exits with 1. An opening that wins by itself is reported as far as the frame that wins, with exit code 0 and no remark.
 
 Only the state at the opening's end counts against the limit. Playing the opening takes about a second for every 3 million frames.
 
@@ -122,7 +122,7 @@ So any answer that `solve` gives is right. That it says "Couldn't finish." only 
 
 Of `search`:
 - Above its holds it prints a blank line and then exactly "Best route, N frames:", with "1 frame" for one.
-- Between the counts and that blank line, it prints a warning just if the number of states that it held at once reached the limit.
+- When it reports a route, a warning stands between the counts and that blank line just if the number of states that it held at once reached the limit.
 - It never holds more states at once than it kept. The state at power-on counts as kept.
 - A branch is kept only if it shows a value that no state kept before it showed at that address.
 - No hold of 1, 2, 4 or 8 frames from a kept state wins sooner than the reported route. If no route is reported, no such hold wins. Other inputs may still win, or win sooner.
