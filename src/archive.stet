@@ -1,6 +1,7 @@
 // The save states that the robot can still branch from, oldest first.
 import ./machine { Cartridge, State }
 import ./route { Route, played }
+import ./terms { Capacity }
 
 // A state, and the route that led to it from power-on.
 pub data Save { state: State, route: Route }
@@ -9,8 +10,6 @@ pub data Save { state: State, route: Route }
 pub spec fn Save.is_faithful(self, cartridge: Cartridge) -> Bool {
   @state == played(cartridge, @route) and not @state.has_won
 }
-
-pub type Capacity = Int where it >= 1
 
 // Saves are numbered as they arrive, so a number stays good while older saves are dropped.
 pub type Archive {

@@ -1,6 +1,5 @@
 // The search and the replay, built once for each edition of the built-in maze with its circuit as a
 // constant, and once for any other maze, whose circuit is made as the program runs.
-import ./archive { Capacity }
 import ./drawing { Trail }
 import ./fast_search
 import ./lanes { Game }
@@ -9,8 +8,9 @@ import ./machine
 import ./maze { Level }
 import ./route { Ending, Route, played, wins_exactly }
 import ./rules { History }
-import ./search { Findings }
+import ./search
 import ./solver { Answer }
+import ./terms { Capacity, Findings }
 
 const original: Game = game_of(maze.built_in(:original))
 const patched: Game = game_of(maze.built_in(:patched))

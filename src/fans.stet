@@ -1,10 +1,10 @@
 // The fast search's archive. Each save in it is a fan: a console for each choice of buttons, which
 // all start from the saved state and are played further for each longer hold.
-import ./archive { Capacity }
 import ./circuit
 import ./lanes { Cells, Lanes, Row, lane_count }
 import ./machine { Buttons }
 import ./route { Route, with_hold }
+import ./terms { Capacity }
 
 // Saves are numbered as they arrive, and power-on is 0. Each of the others uses up one of the
 // 65,280 pairs of an address and a value that isn't 0.

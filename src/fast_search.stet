@@ -6,7 +6,6 @@
 part proofs/fast_search
 
 import masks
-import ./archive { Capacity }
 import ./circuit { Circuit, Store, max_cells, max_stores }
 import ./fans { Fan, Fans, Hold, SaveNumber }
 import ./lanes {
@@ -19,8 +18,8 @@ import ./rules {
   History, are_rightly_kept, has_no_faster_win, has_nothing_new, is_branch_of, is_shown,
   shows_something_new, wins_within,
 }
-import ./search { Effort, Findings, hold_lengths, longest_hold }
 import ./sieve { Sieve }
+import ./terms { Capacity, Effort, Findings, hold_lengths, longest_hold }
 import ./wiring { Frame }
 
 // Each hold is twice the one before, so it adds at most this many frames.

@@ -1,5 +1,6 @@
 import ./machine { Cartridge }
 import ./samples { SmallCapacity, game_of, race, small_game, tangled_game }
+import ./search
 
 // Compares the route and all the counts with the plain search's, and returns them.
 fn checked_findings(cartridge: Cartridge, capacity: Capacity) -> Findings {

@@ -5,7 +5,7 @@
 import masks { Lane64 }
 import ./circuit { Cell, Circuit, Test, data_at, max_cells, max_gates }
 import ./machine { Buttons, Cartridge, Memory, State, data_byte, page_size }
-import ./search { button_choices }
+import ./terms { button_choices }
 import ./wiring { Frame, plays, same_data }
 
 pub const lane_count = 64
@@ -22,8 +22,7 @@ pub type Lanes = u64
 pub type Cells = [Row; max_cells]
 pub type Wires = [Row; max_gates]
 
-// Lanes are in the order that the plain search tries the buttons, which also settles the solver's
-// ties.
+// Lanes are in the order that the buttons are tried in, so the first lane to win settles a tie.
 pub const lane_buttons: Row = row_of(lane => button_choices[lane])
 
 pub spec fn buttons_in(lane: Lane) -> Buttons { Buttons(lane_buttons[lane]) }

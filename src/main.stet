@@ -2,12 +2,12 @@
 // speedrun [--patched] [--maze FILE] replay HOLD...
 import cli
 import io
-import ./archive { Capacity }
 import ./editions
 import ./layout { Layout }
 import ./maze { Edition, Level }
 import ./route { wins_exactly }
 import ./rules { is_fastest, is_unwinnable, wins_ties }
+import ./terms { Capacity }
 
 // Hunts for a fast route through a maze game on an invented console.
 data Options {

@@ -3,7 +3,7 @@
 // compiled.
 import ./machine { Address, Buttons, Cartridge }
 import ./route { Route, after_hold, played, wins_exactly, with_hold }
-import ./search { Findings, hold_lengths }
+import ./terms { Findings, hold_lengths }
 
 // One of the routes leaves this value at this address.
 pub spec fn is_shown(cartridge: Cartridge, kept: [Route], address: Address, value: u8) -> Bool {

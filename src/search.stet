@@ -6,28 +6,11 @@
 // shortcut isn't thrown away because the long way round was found earlier.
 //
 // This is the plain version, which tests compare with. The command runs src/fast_search.stet.
-import ./archive { Archive, Capacity, Save }
+import ./archive { Archive, Save }
 import ./machine { Buttons, Cartridge }
 import ./novelty { Seen }
 import ./route { Route, played, wins_exactly, with_hold }
-
-pub const longest_hold = 8
-
-// Of two branches that end at the same frame, the longer hold and the one with fewer buttons go
-// first, since they make a route that's easier to play.
-pub const hold_lengths = [longest_hold, 4, 2, 1]
-
-pub const button_choices: List<Buttons> =
-  List.filled_by(64, bits => Buttons(bits)).sorted_by(buttons => buttons.count_ones())
-
-pub data Effort {
-  frames: Size = 0,
-  branches: Size = 0,
-  kept: Size = 0,           // power-on, and the branches that showed something new
-  most_archived: Size = 0,  // saves that were held at one time
-}
-
-pub data Findings { best: Route?, effort: Effort }
+import ./terms { Capacity, Effort, Findings, button_choices, hold_lengths, longest_hold }
 
 type Robot { archive: Archive, seen: Seen, best: Route? = none, effort: Effort = Effort {} }
 

@@ -7,12 +7,12 @@
 part proofs/solver
 
 import masks
-import ./archive { Capacity }
 import ./lanes { Game, Lane, Lanes, buttons_in, lane_buttons, lane_count, lane_of }
 import ./machine { Buttons, Cartridge, State }
 import ./route { Route, played, wins_exactly }
 import ./rules { follows, goes_first, is_fastest, is_unwinnable, wins_tie, wins_ties }
 import ./steps { Save, Step, is_save_of }
+import ./terms { Capacity }
 import ./visits { Visits, is_among }
 
 pub type Answer = fastest(Route) | unwinnable | unfinished

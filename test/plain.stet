@@ -3,10 +3,10 @@
 import cores
 import error
 import exec
-import /src/archive { Capacity }
 import /src/maze { Edition }
 import /src/route
 import /src/search
+import /src/terms { Capacity, Findings }
 
 fn main() {
   program = Env.get("PROGRAM") else fail error.other("PROGRAM isn't set")
@@ -35,7 +35,7 @@ fn main() {
   }
 }
 
-fn matches(printed: Str, expected: search.Findings) -> Bool {
+fn matches(printed: Str, expected: Findings) -> Bool {
   lines = printed.lines()
   effort = expected.effort
   counts = printed.replace(",", "").words().filter_map(word => word.to_int()).first_items(4)
