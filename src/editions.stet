@@ -6,9 +6,9 @@ import ./lanes { Game }
 import ./layout
 import ./machine
 import ./maze { Level }
+import ./model/plain_search
 import ./route { Ending, Route, played, wins_exactly }
 import ./rules { History }
-import ./search
 import ./solver { Answer }
 import ./terms { Capacity, Findings }
 
@@ -53,7 +53,7 @@ simd fn explore_other(game: Game, capacity: Capacity) -> Findings {
 }
 
 fn plain_explore(level: Level, capacity: Capacity) -> Findings {
-  search.explore(maze.cartridge(level), capacity)
+  plain_search.explore(maze.cartridge(level), capacity)
 }
 
 pub fn solve(level: Level, opening: Route, capacity: Capacity) -> Answer {

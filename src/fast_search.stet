@@ -1,4 +1,10 @@
-// The search of src/search.stet, with the same findings, in far less time.
+// The robot that `search` runs. It knows a console's buttons, memory and win signal, and nothing
+// about the game. src/model/plain_search.stet is a slow model of it, which is easier to read first.
+//
+// A branch restores a save, holds some buttons for a few frames, and is kept only if the memory
+// then shows something new. Only the first branch to show a value gets credit for it, so branches
+// are tried in order of the frame at which they end. That way the quickest one is first, and a
+// shortcut isn't thrown away because the long way round was found earlier.
 //
 // A save's 64 choices of buttons are played side by side, and each hold goes on from where the one
 // before it stopped. That one left all of each lane's memory seen, so only what the lanes have

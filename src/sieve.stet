@@ -1,5 +1,5 @@
-// Remembers which values each address has shown, as src/novelty.stet does, but in a form that can
-// sift all the lanes at once for those that may show something new.
+// Remembers which values each address has shown, in a form that can sift all the lanes at once for
+// those that may show something new. src/model/plain_novelty.stet is the plain form.
 import ./lanes { Lanes, Row, lane_count, lanes_where, row_of }
 import ./machine { Address, Memory }
 

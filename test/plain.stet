@@ -4,8 +4,8 @@ import cores
 import error
 import exec
 import /src/maze { Edition }
+import /src/model/plain_search
 import /src/route
-import /src/search
 import /src/terms { Capacity, Findings }
 
 fn main() {
@@ -14,11 +14,11 @@ fn main() {
   for edition in Edition.all {
     // An archive that never fills acts like any larger one, so there's no case beyond this.
     cartridge = maze.cartridge(maze.built_in(edition))
-    roomy = search.explore(cartridge, Int.max_value()).effort.most_archived + 1
+    roomy = plain_search.explore(cartridge, Int.max_value()).effort.most_archived + 1
     sizes = List
       .filled_by(roomy, at => Capacity(at + 1))
       .filter(size => size <= 8 or size % stride == 0 or size >= roomy - 2)
-    for at, expected in cores.map(sizes, size => search.explore(cartridge, size)) {
+    for at, expected in cores.map(sizes, size => plain_search.explore(cartridge, size)) {
       size = sizes[at]
       command: Command = match edition {
         :original => "{program} search --archive {size}"

@@ -1,4 +1,4 @@
-import ./samples { SmallCapacity, game_of, race, small_game, small_game_addresses }
+import /src/samples { SmallCapacity, game_of, race, small_game, small_game_addresses }
 
 test "a win counts even if the memory shows nothing new" {
   findings = explore(game_of([:read_buttons, :add_number(256 - 37)]), 1)

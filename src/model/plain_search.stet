@@ -1,16 +1,10 @@
-// The robot. It knows a console's buttons, memory and win signal, and nothing about the game.
-//
-// A branch restores a save, holds some buttons for a few frames, and is kept only if the memory
-// then shows something new. Only the first branch to show a value gets credit for it, so branches
-// are tried in order of the frame at which they end. That way the quickest one is first, and a
-// shortcut isn't thrown away because the long way round was found earlier.
-//
-// This is the plain version, which tests compare with. The command runs src/fast_search.stet.
-import ./archive { Archive, Save }
-import ./machine { Buttons, Cartridge }
-import ./novelty { Seen }
-import ./route { Route, played, wins_exactly, with_hold }
-import ./terms { Capacity, Effort, Findings, button_choices, hold_lengths, longest_hold }
+// A model that the command never runs: the search, written plainly, with a whole console for each
+// branch. Tests compare src/fast_search.stet with it, so the two mustn't share their logic.
+import /src/machine { Buttons, Cartridge }
+import /src/route { Route, played, wins_exactly, with_hold }
+import /src/terms { Capacity, Effort, Findings, button_choices, hold_lengths, longest_hold }
+import ./plain_archive { Archive, Save }
+import ./plain_novelty { Seen }
 
 type Robot { archive: Archive, seen: Seen, best: Route? = none, effort: Effort = Effort {} }
 

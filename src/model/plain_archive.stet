@@ -1,7 +1,8 @@
-// The save states that the robot can still branch from, oldest first.
-import ./machine { Cartridge, State }
-import ./route { Route, played }
-import ./terms { Capacity }
+// A model that the command never runs: the saves that the plain search can still branch from,
+// oldest first. The command's search keeps its own in src/fans.stet.
+import /src/machine { Cartridge, State }
+import /src/route { Route, played }
+import /src/terms { Capacity }
 
 // A state, and the route that led to it from power-on.
 pub data Save { state: State, route: Route }

@@ -1,5 +1,6 @@
-// Remembers which values each address has shown.
-import ./machine { Memory, memory_size }
+// A model that the command never runs: the values that each address has shown the plain search. The
+// command's search keeps them in src/sieve.stet.
+import /src/machine { Memory, memory_size }
 
 const values_per_byte = 256
 
