@@ -92,7 +92,7 @@ Give `solve` holds, written as for `replay`, and it plays them from power-on and
 Only the state at the opening's end counts against the limit. Playing the opening takes about a second for every 3 million frames.
 
 ## How it's made fast
-src/model/plain_search.stet is the search written plainly. The command runs src/fast_search.stet, which finds the same route with the same counts.
+src/model/plain_search.stet is the search written plainly. The command runs src/search.stet, which finds the same route with the same counts.
 
 - As the program is built, each edition's cartridge is translated into a circuit with no jumps (src/circuit.stet), which is compiled into straight code. The search itself still knows nothing about the game, and runs afresh each time.
 - Any other maze is translated as the program runs, and its gates are then interpreted, which is slower. `solve` always works that way.

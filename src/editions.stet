@@ -1,7 +1,6 @@
 // The search and the replay, built once for each edition of the built-in maze with its circuit as a
 // constant, and once for any other maze, whose circuit is made as the program runs.
 import ./drawing { Trail }
-import ./fast_search
 import ./lanes { Game }
 import ./layout
 import ./machine
@@ -9,6 +8,7 @@ import ./maze { Level }
 import ./model/plain_search
 import ./route { Ending, Route, played, wins_exactly }
 import ./rules { History }
+import ./search
 import ./solver { Answer }
 import ./terms { Capacity, Findings }
 
@@ -44,13 +44,11 @@ pub fn explore(level: Level, capacity: Capacity) -> Findings {
   }
 }
 
-simd fn explore_original(capacity: Capacity) -> Findings { fast_search.explore(original, capacity) }
+simd fn explore_original(capacity: Capacity) -> Findings { search.explore(original, capacity) }
 
-simd fn explore_patched(capacity: Capacity) -> Findings { fast_search.explore(patched, capacity) }
+simd fn explore_patched(capacity: Capacity) -> Findings { search.explore(patched, capacity) }
 
-simd fn explore_other(game: Game, capacity: Capacity) -> Findings {
-  fast_search.explore(game, capacity)
-}
+simd fn explore_other(game: Game, capacity: Capacity) -> Findings { search.explore(game, capacity) }
 
 fn plain_explore(level: Level, capacity: Capacity) -> Findings {
   plain_search.explore(maze.cartridge(level), capacity)

@@ -1,4 +1,4 @@
-// The fast search's archive. Each save in it is a fan: a console for each choice of buttons, which
+// The search's archive. Each save in it is a fan: a console for each choice of buttons, which
 // all start from the saved state and are played further for each longer hold.
 import ./circuit
 import ./lanes { Cells, Lanes, Row, lane_count }

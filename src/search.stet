@@ -9,7 +9,7 @@
 // A save's 64 choices of buttons are played side by side, and each hold goes on from where the one
 // before it stopped. That one left all of each lane's memory seen, so only what the lanes have
 // written since then can be new.
-part proofs/fast_search
+part proofs/search
 
 import masks
 import ./circuit { Circuit, Store, max_cells, max_stores }

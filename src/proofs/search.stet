@@ -1,5 +1,5 @@
-// Why the fast search is right. It's all said of whole consoles, which the search never holds.
-part of fast_search
+// Why the search is right. It's all said of whole consoles, which the search never holds.
+part of search
 
 // The console that a lane stands for, once it has held its buttons for some frames after a route.
 spec fn console(game: Game, route: [Buttons], lane: Lane, held: Int) -> State {
