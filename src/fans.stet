@@ -33,7 +33,8 @@ pub fn Winners.add(edit self, lanes: Lanes, frames: Size) {
 // A dropped save's slot is used again, so there are only as many as were needed at one time.
 type Slot = u16
 
-type Save { hold: Hold, slot: Slot }
+// The hold that led to a save, and the slot that has its fan until it's dropped.
+type SaveEntry { hold: Hold, slot: Slot }
 
 // Room that's reserved costs no memory until it's used, while a list that grows leaves its old
 // copies behind. These aren't limits.
@@ -43,7 +44,7 @@ const reserved_saves = 2048
 pub type Fans {
   pub readonly capacity: Capacity,
   pub readonly first_number: Size = 0,
-  saves: List<Save> = [],       // by number, including those that were dropped
+  saves: List<SaveEntry> = [],  // by number, including those that were dropped
   inputs: List<Row> = [],       // `input_count` rows for each slot
   winners: List<Winners> = [],  // by slot
   free_slots: List<Slot> = [],
@@ -58,7 +59,7 @@ pub type Fans {
   claim are_apart(@saves, @first_number, @free_slots, @winners.size)
 
 // Each save's hold leads from an earlier save's route to its own.
-spec fn are_linked(saves: [Save], routes: [Route]) -> Bool {
+spec fn are_linked(saves: [SaveEntry], routes: [Route]) -> Bool {
   opaque
 
   saves.size == routes.size and every number, save in saves {
@@ -68,7 +69,7 @@ spec fn are_linked(saves: [Save], routes: [Route]) -> Bool {
 }
 
 // No slot belongs to two saves, or is free while it belongs to one, or is free twice.
-spec fn are_apart(saves: [Save], first_number: Size, free: [Slot], slots: Int) -> Bool {
+spec fn are_apart(saves: [SaveEntry], first_number: Size, free: [Slot], slots: Int) -> Bool {
   (every number in first_number..saves.size {
     saves[number].slot < slots
       and (every earlier in first_number..number { saves[earlier].slot != saves[number].slot })
@@ -136,7 +137,7 @@ pub inline fn Fans.add(edit self, hold: Hold, input_count: Size, input: fn(Size)
 
   if @size() == @capacity { @drop_before(@first_number + 1) }
   slot = @free_slots.pop() else new_slot(edit @inputs, edit @winners, input_count)
-  @saves.push(Save { hold, slot })
+  @saves.push(SaveEntry { hold, slot })
   @routes = proof_only(@routes + [hold.route(@routes)])
   @winners[slot] = Winners {}
   for at in 0..input_count { @inputs[slot * input_count + at] = [input(at); lane_count] }

@@ -11,7 +11,7 @@ import ./lanes { Game, Lane, Lanes, buttons_in, lane_buttons, lane_count, lane_o
 import ./machine { Buttons, Cartridge, State }
 import ./route { Route, played, wins_exactly }
 import ./rules { follows, goes_first, is_fastest, is_unwinnable, wins_tie, wins_ties }
-import ./steps { Save, Step, is_save_of }
+import ./steps { CompactSave, Step, is_save_of }
 import ./terms { Capacity }
 import ./visits { Visits, is_among }
 
@@ -31,7 +31,7 @@ type Link { parent: Size, buttons: Buttons }
 // States are numbered as they're kept, and the one at the opening's end is 0.
 type Solver {
   capacity: Capacity,
-  archive: Deque<Save> = Deque(),  // the latest states, which are still to be branched from
+  archive: Deque<CompactSave> = Deque(),  // the latest states, which are still to be branched from
   visits: Visits,
   links: List<Link> = [],  // for each state after the first
   has_overflowed: Bool = false,
@@ -58,7 +58,7 @@ pub fn solve(game: Game, opening: Route, capacity: Capacity) -> Answer {
   finish(game, opening, steps.save_of(game, state), capacity)
 }
 
-simd fn finish(game: Game, opening: Route, start: Save, capacity: Capacity) -> Answer {
+simd fn finish(game: Game, opening: Route, start: CompactSave, capacity: Capacity) -> Answer {
   proved require is_save_of(start, game, played(game.cartridge, opening))
   claim result.is_right(game.cartridge, opening)
 
@@ -84,7 +84,7 @@ simd fn finish(game: Game, opening: Route, start: Save, capacity: Capacity) -> A
   if solver.has_overflowed { :unfinished } else { :unwinnable }
 }
 
-fn Solver.new(capacity: Capacity, start: Save, opening: ProofOnly<Route>) -> Solver {
+fn Solver.new(capacity: Capacity, start: CompactSave, opening: ProofOnly<Route>) -> Solver {
   var solver = Solver { capacity, visits: Visits.new(start), routes: proof_only([opening]) }
   solver.archive.push_back(start)
   solver
@@ -147,7 +147,7 @@ inline fn Solver.keep_new(edit self, _game: Game, step: Step, parent: Size) {
     }
   }
 
-  prove every save: Save {
+  prove every save: CompactSave {
     if new == 0 and @visits.has(save) { is_kept(_game, @routes, save) }
   } by {
     visited_is_kept(_game, old @routes, @routes, route, step, all_new, save)

@@ -5,19 +5,19 @@ import ./lanes {
 }
 import ./machine { State }
 
-// A save holds only the circuit's inputs, which are all the memory that a later frame can depend
-// on. The rest of it is 0.
-pub type Save = [u8; max_cells]
+// The solver's save holds only the circuit's inputs, which are all the memory that a later frame
+// can depend on. The rest of it is 0.
+pub type CompactSave = [u8; max_cells]
 
-pub spec fn is_save_of(save: Save, game: Game, state: State) -> Bool {
+pub spec fn is_save_of(save: CompactSave, game: Game, state: State) -> Bool {
   not state.has_won
     and every at, cell in game.circuit.inputs { save[at] == state.memory[cell.address] }
 }
 
-pub fn save_of(game: Game, state: State) -> Save {
+pub fn save_of(game: Game, state: State) -> CompactSave {
   claim state.has_won or is_save_of(result, game, state)
 
-  var save: Save = [0; max_cells]
+  var save: CompactSave = [0; max_cells]
   for at, cell in game.circuit.inputs { save[at] = state.memory[cell.address] }
   save
 }
@@ -34,7 +34,7 @@ pub spec fn Step.is_from(self, game: Game, state: State) -> Bool {
   }
 }
 
-pub inline fn Step.of(game: Game, parent: Save) -> Step {
+pub inline fn Step.of(game: Game, parent: CompactSave) -> Step {
   // Each lane gives what the console would, from any state that the parent is a save of.
   claim every state: State {
     if is_save_of(parent, game, state) { result.is_from(game, state) }
@@ -58,12 +58,12 @@ pub inline fn Step.of(game: Game, parent: Save) -> Step {
   Step { inputs, input_count, winners }
 }
 
-pub inline fn Step.save(self, lane: Lane) -> Save {
+pub inline fn Step.save(self, lane: Lane) -> CompactSave {
   claim every at in 0..max_cells {
     result[at] == if at < @input_count { @inputs[at][lane] } else { 0 }
   }
 
-  var save: Save = [0; max_cells]
+  var save: CompactSave = [0; max_cells]
   for at in 0..@input_count { save[at] = @inputs[at][lane] }
   save
 }

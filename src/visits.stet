@@ -1,26 +1,26 @@
 // Remembers which states the solver has seen. They can be looked up, but never restored.
 import masks
 import ./lanes { Lane, Lanes }
-import ./steps { Save, Step }
+import ./steps { CompactSave, Step }
 
 // Two steps that agree in their first lane mostly agree in the others. So a step is first compared
 // with the latest such one, and only the lanes that differ are looked up in the far larger set.
-pub type Visits { seen: Set<Save>, latest_steps: Map<Save, Step> = Map() }
+pub type Visits { seen: Set<CompactSave>, latest_steps: Map<CompactSave, Step> = Map() }
   claim every _, step in @latest_steps {
     every lane: Lane { @seen.has(step.save(lane)) }
   }
 
-pub spec fn Visits.has(self, save: Save) -> Bool { @seen.has(save) }
+pub spec fn Visits.has(self, save: CompactSave) -> Bool { @seen.has(save) }
 
 // One of these lanes, up to the last, has the save.
-pub spec fn is_among(save: Save, step: Step, lanes: Lanes, last: Int) -> Bool {
+pub spec fn is_among(save: CompactSave, step: Step, lanes: Lanes, last: Int) -> Bool {
   any lane: Lane {
     lane <= last and has_bit(lanes, lane) and step.save(lane) == save
   }
 }
 
-pub fn Visits.new(start: Save) -> Visits {
-  claim every save: Save { result.has(save) == (save == start) }
+pub fn Visits.new(start: CompactSave) -> Visits {
+  claim every save: CompactSave { result.has(save) == (save == start) }
 
   Visits { seen: Set.of([start]) }
 }
@@ -31,7 +31,7 @@ pub inline fn Visits.record(edit self, step: Step) -> Lanes {
     (old self).has(step.save(lane)) or is_among(step.save(lane), step, result, lane)
   }
 
-  claim every save: Save {
+  claim every save: CompactSave {
     if @has(save) {
       (old self).has(save) or is_among(save, step, result, lanes.lane_count)
     }
@@ -47,13 +47,13 @@ pub inline fn Visits.record(edit self, step: Step) -> Lanes {
           and ((old @seen).has(step.save(lane)) or is_among(step.save(lane), step, new, lane)))
     }
 
-    invariant every save: Save {
+    invariant every save: CompactSave {
       if @seen.has(save) {
         (old @seen).has(save) or is_among(save, step, new, masks.first_set_bit(suspects))
       }
     }
 
-    invariant every save: Save {
+    invariant every save: CompactSave {
       if (old @seen).has(save) { @seen.has(save) }
     }
 

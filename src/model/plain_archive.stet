@@ -4,18 +4,18 @@ import /src/machine { Cartridge, State }
 import /src/route { Route, played }
 import /src/terms { Capacity }
 
-// A state, and the route that led to it from power-on.
-pub data Save { state: State, route: Route }
+// A whole state, and the route that led to it from power-on.
+pub data PlainSave { state: State, route: Route }
 
 // Playing the save's route gives exactly its state, and the game isn't won yet.
-pub spec fn Save.is_faithful(self, cartridge: Cartridge) -> Bool {
+pub spec fn PlainSave.is_faithful(self, cartridge: Cartridge) -> Bool {
   @state == played(cartridge, @route) and not @state.has_won
 }
 
 // Saves are numbered as they arrive, so a number stays good while older saves are dropped.
 pub type Archive {
   pub readonly capacity: Capacity,
-  pub readonly saves: Deque<Save> = Deque(),
+  pub readonly saves: Deque<PlainSave> = Deque(),
   pub readonly first_number: Size = 0,
 }
   claim @saves.size <= @capacity
@@ -25,10 +25,10 @@ pub fn Archive.new(capacity: Capacity) -> Archive { Archive { capacity } }
 pub fn Archive.next_number(self) -> Int { @first_number + @saves.size }
 
 // Returns a copy, or none if that save has been dropped.
-pub fn Archive.restore(self, number: Size) -> Save? { @saves.get(number - @first_number) }
+pub fn Archive.restore(self, number: Size) -> PlainSave? { @saves.get(number - @first_number) }
 
 // A full archive drops its oldest save, which is the one that has been branched the most.
-pub fn Archive.add(edit self, take save: Save) {
+pub fn Archive.add(edit self, take save: PlainSave) {
   if @saves.size == @capacity { @drop_oldest() }
   @saves.push_back(save)
 }

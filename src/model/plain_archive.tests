@@ -1,5 +1,5 @@
-fn save_at(frame: Size) -> Save {
-  Save { state: machine.power_on(), route: List.filled(frame, 0) }
+fn save_at(frame: Size) -> PlainSave {
+  PlainSave { state: machine.power_on(), route: List.filled(frame, 0) }
 }
 
 fn Archive.frames(self) -> List<Int> { @saves.map(save => save.route.size) }

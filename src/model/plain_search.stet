@@ -3,7 +3,7 @@
 import /src/machine { Buttons, Cartridge }
 import /src/route { Route, played, wins_exactly, with_hold }
 import /src/terms { Capacity, Effort, Findings, button_choices, hold_lengths, longest_hold }
-import ./plain_archive { Archive, Save }
+import ./plain_archive { Archive, PlainSave }
 import ./plain_novelty { Seen }
 
 type Robot { archive: Archive, seen: Seen, best: Route? = none, effort: Effort = Effort {} }
@@ -29,7 +29,7 @@ pub fn explore(cartridge: Cartridge, capacity: Capacity) -> Findings {
 
 fn Robot.new(capacity: Capacity) -> Robot {
   var archive = Archive.new(capacity), seen = Seen.new()
-  start = Save { state: machine.power_on(), route: [] }
+  start = PlainSave { state: machine.power_on(), route: [] }
   _ = seen.record(start.state.memory)
   archive.add(start)
   Robot { archive, seen, effort: Effort { kept: 1, most_archived: 1 } }
@@ -54,7 +54,13 @@ fn Robot.branch_all(edit self, cartridge: Cartridge, start_frame: Int, length: S
   }
 }
 
-fn Robot.branch(edit self, cartridge: Cartridge, parent: Save, buttons: Buttons, length: Size) {
+fn Robot.branch(
+  edit self,
+  cartridge: Cartridge,
+  parent: PlainSave,
+  buttons: Buttons,
+  length: Size,
+) {
   proved require @is_faithful(cartridge), parent.is_faithful(cartridge)
   claim @is_faithful(cartridge)
 
@@ -112,7 +118,7 @@ fn Robot.branch(edit self, cartridge: Cartridge, parent: Save, buttons: Buttons,
     if @best is some(best) and best.size <= parent.route.size + held { return }
     @best = extended(parent.route, buttons, held)
   } else if @seen.record(state.memory) > 0 {
-    @archive.add(Save { state, route: extended(parent.route, buttons, held) })
+    @archive.add(PlainSave { state, route: extended(parent.route, buttons, held) })
     @effort.kept += 1
     @effort.most_archived = max(@effort.most_archived, @archive.saves.size)
   }

@@ -69,5 +69,5 @@ test "branching leaves the parent as it was" (seed: u32, buttons: Buttons) {
   var robot = Robot.new(9)
   parent = robot.archive.restore(0) else panic("the robot starts with one save")
   robot.branch(small_game(seed), parent, buttons, longest_hold)
-  expect robot.archive.restore(0) == Save { state: machine.power_on(), route: [] }
+  expect robot.archive.restore(0) == PlainSave { state: machine.power_on(), route: [] }
 }

@@ -67,7 +67,7 @@ spec fn are_branched(game: Game, kept: [Route], has_overflowed: Bool, next: Int)
   }
 }
 
-spec fn is_kept(game: Game, kept: [Route], save: Save) -> Bool {
+spec fn is_kept(game: Game, kept: [Route], save: CompactSave) -> Bool {
   any route in kept { is_save_of(save, game, played(game.cartridge, route)) }
 }
 
@@ -78,13 +78,13 @@ spec fn Solver.is_sound(self, game: Game, next: Int) -> Bool {
   not played(game.cartridge, @opening()).has_won
     and are_in_order(@routes, next)
     and are_branched(game, @routes, @has_overflowed, next)
-    and (@has_overflowed or every save: Save {
+    and (@has_overflowed or every save: CompactSave {
       if @visits.has(save) { is_kept(game, @routes, save) }
     })
 }
 
 // These are the saves of the states from this number on.
-spec fn are_saves(saves: [Save], game: Game, kept: [Route], first: Int) -> Bool {
+spec fn are_saves(saves: [CompactSave], game: Game, kept: [Route], first: Int) -> Bool {
   first >= 0 and first + saves.size == kept.size and every at, save in saves {
     is_save_of(save, game, played(game.cartridge, kept[first + at]))
   }
@@ -127,7 +127,7 @@ proof fn seen_is_covered(
   game: Game,
   earlier: [Route],
   kept: [Route],
-  save: Save,
+  save: CompactSave,
   route: [Buttons],
 ) {
   require earlier.is_prefix_of(kept), is_kept(game, earlier, save), are_before(earlier, route)
@@ -184,7 +184,7 @@ proof fn visited_is_kept(
   route: [Buttons],
   step: Step,
   new: Lanes,
-  save: Save,
+  save: CompactSave,
 ) {
   require earlier.is_prefix_of(kept), has_children(step, game, route)
   require every lane: Lane {
