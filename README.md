@@ -104,7 +104,7 @@ A cartridge has a circuit only if its code has no loops, its indexed stores stay
 A whole run of the default search takes about 2 ms with AVX-512, of which starting the process is about half. The search is about three times as slow with only AVX2, and the plain search is hundreds of times as slow. The compiler decides whether to make the AVX-512 version, so after changing the search, see that `stet build -v` still lists it.
 
 ## What's proved
-These are proved of the code that the command runs, for any maze, both editions and any archive size. "The console" is the plain one in src/machine.stet, and the game is the cartridge that src/maze.stet builds. The proofs take those two as the definition. The main claims are in src/editions.stet and src/main.stet, and src/rules.stet has the terms that they use.
+These are proved of the code that the command runs, for any maze, both editions and any archive size. "The console" is the plain one in src/machine.stet, and the game is the cartridge that src/maze.stet builds. The proofs take those two as the definition. The main claims are in src/engine.stet and src/main.stet, and src/rules.stet has the terms that they use.
 
 Of both `search` and `solve`:
 - **Every reported route wins from power-on, in its last frame and not before.** The heading gives that many frames, and the words under it read back as just that route.
@@ -145,7 +145,7 @@ The plain search, which only tests run, has less proved: a route that it reports
 - They're about the source. The vector instructions that the compiler makes from it are only tested, on the processor that runs the scripts.
 
 ## What's only tested
-- That the fast search ends with the plain one's very route and counts, which is the `tested` claim in src/editions.stet. So the counts of frames and branches, and which of two equally fast routes is reported, are only tested. The two are compared on generated games and small mazes, and test/plain.stet compares the built program with the plain search at a spread of archive sizes. `slow/every_size.sh` does that at every size that makes a difference, and the gate doesn't run it. The plain search is itself compared with a version that has no save states.
+- That the fast search ends with the plain one's very route and counts, which is the `tested` claim in src/engine.stet. So the counts of frames and branches, and which of two equally fast routes is reported, are only tested. The two are compared on generated games and small mazes, and test/plain.stet compares the built program with the plain search at a spread of archive sizes. `slow/every_size.sh` does that at every size that makes a difference, and the gate doesn't run it. The plain search is itself compared with a version that has no save states.
 - That no larger archive would change a route that has no warning, or anything printed with it. That's tried on drawn mazes.
 - That `solve` gives an answer whenever its archive is large enough, however long the opening is. With and without an opening, it's compared with a slow solver on generated games, and with a model of the game's rules on drawn mazes. `slow/open_room.sh` solves the largest room at the default limit, and the gate doesn't run it.
 - Reading a maze file: which files are refused and why, and that the cartridge has the file's tiles and start.

@@ -2,7 +2,7 @@
 // speedrun [--patched] [--maze FILE] replay HOLD...
 import cli
 import io
-import ./editions
+import ./engine
 import ./layout { Layout }
 import ./maze { Edition, Level }
 import ./route { wins_exactly }
@@ -114,7 +114,7 @@ fn show_search(level: Level, capacity: Capacity) -> u8 {
 
   // A route comes with a warning just if the archive had no room to spare.
   claim before show_route(_, _) {
-    last editions.explore(_, _) returned findings
+    last engine.explore(_, _) returned findings
       and io.printed() is some(printed)
       and if findings.effort.most_archived < capacity {
         printed.ends_with(" at once.\n\n")
@@ -128,7 +128,7 @@ fn show_search(level: Level, capacity: Capacity) -> u8 {
     io.printed() is some(printed) and printed.ends_with("\n\n" + listing("Best route", best))
   }
 
-  claim any editions.explore(searched, limit) returned findings {
+  claim any engine.explore(searched, limit) returned findings {
     searched == level
       and limit == capacity
       and if findings.best is some(best) {
@@ -138,7 +138,7 @@ fn show_search(level: Level, capacity: Capacity) -> u8 {
       }
   }
 
-  findings = editions.explore(level, capacity)
+  findings = engine.explore(level, capacity)
   effort = findings.effort
   Console.print(
     "Played {effort.frames.with_commas()} frames in {effort.branches.with_commas()} branches."
@@ -178,7 +178,7 @@ fn show_solve(level: Level, opening: route.Route, capacity: Capacity) -> u8 {
     }
   }
 
-  claim any editions.solve(solved, start, limit) returned answer {
+  claim any engine.solve(solved, start, limit) returned answer {
     solved == level and start == opening and limit == capacity and match answer {
       :fastest(best) =>
         result == exit_won and show_route(_, best) called and show_replay(level, best) called
@@ -195,7 +195,7 @@ fn show_solve(level: Level, opening: route.Route, capacity: Capacity) -> u8 {
   }
 
   scope = if opening.is_empty() { "" } else { " with this opening" }
-  match editions.solve(level, opening, capacity) {
+  match engine.solve(level, opening, capacity) {
     :fastest(best) => {
       show_route("Fastest route{scope}", best)
       return show_replay(level, best)
@@ -247,7 +247,7 @@ fn show_replay(level: Level, inputs: route.Route) -> u8 {
       or text.contains("Not won after {inputs.size.with_noun("frame", "frames")}")
   }
 
-  played = editions.replay(level, inputs)
+  played = engine.replay(level, inputs)
   ending = played.ending
   proof route.a_win_is_reported(ending, cartridge, inputs)
   path = played.trail.draw()

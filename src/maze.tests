@@ -1,6 +1,6 @@
 import random
 import ./circuit
-import ./editions
+import ./engine
 import ./machine { Buttons }
 import ./route { Route }
 import ./samples { drawn_maze, walled }
@@ -173,6 +173,6 @@ test "solve finds the fastest finish that the game's rules allow" {
 }
 
 fn expect_fastest(level: Level, opening: Route) {
-  expect editions.solve(level, opening, 2_000_000)
+  expect engine.solve(level, opening, 2_000_000)
     == if fastest_by_the_rules(level, opening) is some(best) { :fastest(best) } else { :unwinnable }
 }

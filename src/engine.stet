@@ -1,5 +1,9 @@
-// The search and the replay, built once for each edition of the built-in maze with its circuit as a
-// constant, and once for any other maze, whose circuit is made as the program runs.
+// The way in to the work of all three commands, on any maze and either edition: `explore` for a
+// search, `solve` and `replay`. Their claims say what each one owes its user.
+//
+// The search and the replay are built once for each edition of the built-in maze, with its circuit
+// as a constant, and once for any other maze, whose circuit is made as the program runs. `solve`
+// always makes its circuit as it runs.
 import ./drawing { Trail }
 import ./lanes { Game }
 import ./layout
