@@ -1,9 +1,10 @@
+import ./model/plain_replay
 import ./route
 
 fn drawing_of(holds: [Text]) -> Drawing {
   var trail = Trail.new(layout.built_in)
   cartridge = maze.cartridge(maze.built_in(:original))
-  _ = route.replay(cartridge, route.from_words(holds), state => trail.follow(state))
+  _ = plain_replay.play(cartridge, route.from_words(holds), state => trail.follow(state))
   trail.draw()
 }
 

@@ -9,8 +9,9 @@ import ./lanes { Game }
 import ./layout
 import ./machine
 import ./maze { Level }
-import ./model/plain_search
-import ./route { Ending, Route, played, wins_exactly }
+import ./model/plain_engine
+import ./playback { Ending, played, wins_exactly }
+import ./route { Route }
 import ./rules { History }
 import ./search
 import ./solver { Answer }
@@ -39,7 +40,7 @@ pub fn explore(level: Level, capacity: Capacity) -> Findings {
   }
 
   // Most generated calls take the plain search too long, so test/plain.stet compares the two.
-  tested claim same as plain_explore
+  tested claim same as plain_engine.explore
 
   if level.layout != layout.built_in { return explore_other(game_of(level), capacity) }
   match level.edition {
@@ -54,10 +55,6 @@ simd fn explore_patched(capacity: Capacity) -> Findings { search.explore(patched
 
 simd fn explore_other(game: Game, capacity: Capacity) -> Findings { search.explore(game, capacity) }
 
-fn plain_explore(level: Level, capacity: Capacity) -> Findings {
-  plain_search.explore(maze.cartridge(level), capacity)
-}
-
 pub fn solve(level: Level, opening: Route, capacity: Capacity) -> Answer {
   // No inputs with this opening win sooner than its route, and it only says that none win if that's
   // so.
@@ -71,7 +68,7 @@ pub data Replay { ending: Ending, trail: Trail }
 // Plays a route from power-on. If the game is won, it stops at that frame.
 pub simd fn replay(level: Level, inputs: Route) -> Replay {
   claim result.ending.is_of(maze.cartridge(level), inputs)
-  claim if plain_replay(level, inputs) returns plain { result == plain }
+  claim if plain_engine.replay(level, inputs) returns plain { result == plain }
 
   if level.layout != layout.built_in { return replay_on(level, inputs, game_of(level)) }
   match level.edition {
@@ -83,7 +80,7 @@ pub simd fn replay(level: Level, inputs: Route) -> Replay {
 inline fn replay_on(level: Level, inputs: Route, game: Game) -> Replay {
   proved require identical(game.cartridge, maze.cartridge(level))
   claim result.ending.is_of(game.cartridge, inputs)
-  claim same as plain_replay
+  claim same as plain_engine.replay
 
   var state = machine.power_on(), trail = Trail.new(level.layout)
   for frame, buttons in inputs {
@@ -97,10 +94,4 @@ inline fn replay_on(level: Level, inputs: Route, game: Game) -> Replay {
   }
 
   Replay { ending: Ending { state, frames: inputs.size }, trail }
-}
-
-fn plain_replay(level: Level, inputs: Route) -> Replay {
-  var trail = Trail.new(level.layout)
-  ending = route.replay(maze.cartridge(level), inputs, state => trail.follow(state))
-  Replay { ending, trail }
 }

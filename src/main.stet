@@ -5,7 +5,8 @@ import io
 import ./engine
 import ./layout { Layout }
 import ./maze { Edition, Level }
-import ./route { wins_exactly }
+import ./playback { wins_exactly }
+import ./route
 import ./rules { is_fastest, is_unwinnable, wins_ties }
 import ./terms { Capacity }
 
@@ -231,7 +232,7 @@ fn heading(title: Str, frames: Size) -> Text {
 fn show_replay(level: Level, inputs: route.Route) -> u8 {
   spec cartridge = maze.cartridge(level)
   claim Console.print.calls.size == 1
-  claim result == if route.played(cartridge, inputs).has_won { exit_won } else { exit_not_won }
+  claim result == if playback.played(cartridge, inputs).has_won { exit_won } else { exit_not_won }
 
   // A win is timed at the frame that it comes, whatever holds follow it.
   claim before Console.print(text) {
@@ -243,13 +244,13 @@ fn show_replay(level: Level, inputs: route.Route) -> u8 {
   }
 
   claim before Console.print(text) {
-    route.played(cartridge, inputs).has_won
+    playback.played(cartridge, inputs).has_won
       or text.contains("Not won after {inputs.size.with_noun("frame", "frames")}")
   }
 
   played = engine.replay(level, inputs)
   ending = played.ending
-  proof route.a_win_is_reported(ending, cartridge, inputs)
+  proof playback.a_win_is_reported(ending, cartridge, inputs)
   path = played.trail.draw()
   has_won = ending.state.has_won
   frames = ending.frames.with_noun("frame", "frames")

@@ -2,6 +2,7 @@ import random
 import ./circuit
 import ./engine
 import ./machine { Buttons }
+import ./model/plain_replay
 import ./route { Route }
 import ./samples { drawn_maze, walled }
 
@@ -70,9 +71,9 @@ test "nobody slips round the edge of the largest maze" {
 test "jumping over a goal doesn't win, and landing on any does" {
   game = cartridge(Level { layout: walled(["S......G.G"]), edition: :original })
   run_up: List<Text> = ["right+a+b:1", "right+b:11"]
-  landed = route.replay(game, route.from_words(run_up + ["right+b:9"]), _ => {})
+  landed = plain_replay.play(game, route.from_words(run_up + ["right+b:9"]), _ => {})
   expect landed.state.has_won and landed.frames == 13 and position(landed.state.memory).x == 35
-  jumped = route.replay(game, route.from_words(run_up + ["right+a+b:9"]), _ => {})
+  jumped = plain_replay.play(game, route.from_words(run_up + ["right+a+b:9"]), _ => {})
   expect jumped.state.has_won and jumped.frames == 14 and position(jumped.state.memory).x == 41
 }
 

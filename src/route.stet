@@ -1,6 +1,7 @@
 // A route is the buttons that are held in each frame from power-on. It's written as one word for
-// each hold, such as `right+b:8`, or `wait:2` for no buttons.
-import ./machine { Button, Buttons, Cartridge, State }
+// each hold, such as `right+b:8`, or `wait:2` for no buttons. src/playback.stet says what a route
+// does when it's played.
+import ./machine { Button, Buttons }
 
 pub type Route = List<Buttons>
 
@@ -15,6 +16,16 @@ BadWord is Shown {
   fn text(self) -> LogLine {
     "{@word} isn't a hold, such as right+b:8 or wait:2, of 1 to {max_word_frames} frames"
   }
+}
+
+// The route, and then these buttons for some frames.
+pub spec fn with_hold(route: [Buttons], buttons: Buttons, frames: Int) -> [Buttons] {
+  claim result.size == route.size + max(frames, 0)
+  claim every at in 0..result.size {
+    result[at] == if at < route.size { route[at] } else { buttons }
+  }
+
+  if frames <= 0 { route } else { with_hold(route, buttons, frames - 1) + [buttons] }
 }
 
 // The frames that a word stands for.
@@ -124,100 +135,6 @@ fn parse_buttons(names: Str) -> Buttons? {
 
   proof same_bits(held)
   held
-}
-
-pub data Ending { state: State, frames: Size }
-
-// It's where the route first wins on the console, or else where the route ends.
-pub spec fn Ending.is_of(self, cartridge: Cartridge, route: [Buttons]) -> Bool {
-  @frames <= route.size
-    and @state == played(cartridge, route[..@frames])
-    and if @state.has_won {
-      wins_exactly(cartridge, route[..@frames])
-    } else {
-      @frames == route.size
-    }
-}
-
-pub proof fn a_win_is_reported(ending: Ending, cartridge: Cartridge, route: [Buttons]) {
-  require ending.is_of(cartridge, route)
-  claim ending.state.has_won == played(cartridge, route).has_won
-  claim every won_at in 1..=route.size {
-    if wins_exactly(cartridge, route[..won_at]) { ending.state.has_won and ending.frames == won_at }
-  }
-
-  // A game stays won, so it can't be won for the first time at two different frames.
-  prove every won_at in 1..=route.size {
-    if wins_exactly(cartridge, route[..won_at]) { ending.state.has_won and ending.frames == won_at }
-  } by {
-    if won_at < ending.frames and played(cartridge, route[..won_at]).has_won {
-      stays_won(cartridge, route, won_at, ending.frames - 1)
-    }
-  }
-}
-
-// Plays a route from power-on, and passes `watch` the state after each frame. If the game is won,
-// it stops at that frame.
-pub fn replay(cartridge: Cartridge, route: [Buttons], watch: fn(State)) -> Ending {
-  claim result.frames <= route.size and result.state == played(cartridge, route[..result.frames])
-  claim if wins_exactly(cartridge, route) { result.state.has_won and result.frames == route.size }
-
-  var state = machine.power_on()
-  for frame, buttons in route {
-    invariant state == played(cartridge, route[..frame])
-
-    state.run_frame(cartridge, buttons)
-    watch(state)
-    if state.has_won {
-      proof if frame + 1 < route.size { stays_won(cartridge, route, frame + 1, route.size - 1) }
-      return Ending { state, frames: frame + 1 }
-    }
-  }
-
-  Ending { state, frames: route.size }
-}
-
-// The state that a route leads to from power-on.
-pub spec fn played(cartridge: Cartridge, route: [Buttons]) -> State {
-  last = route.last() else return machine.power_on()
-  played(cartridge, route[..route.size - 1]).after_frame(cartridge, last)
-}
-
-// The route, and then these buttons for some frames.
-pub spec fn with_hold(route: [Buttons], buttons: Buttons, frames: Int) -> [Buttons] {
-  claim result.size == route.size + max(frames, 0)
-  claim every at in 0..result.size {
-    result[at] == if at < route.size { route[at] } else { buttons }
-  }
-
-  if frames <= 0 { route } else { with_hold(route, buttons, frames - 1) + [buttons] }
-}
-
-// The state from restoring what the route leads to, and holding these buttons for some frames.
-pub spec fn after_hold(
-  cartridge: Cartridge,
-  route: [Buttons],
-  buttons: Buttons,
-  frames: Int,
-) -> State {
-  opaque
-
-  played(cartridge, with_hold(route, buttons, frames))
-}
-
-// The route wins in its last frame, and not before.
-pub spec fn wins_exactly(cartridge: Cartridge, route: [Buttons]) -> Bool {
-  route.size > 0
-    and played(cartridge, route).has_won
-    and not played(cartridge, route[..route.size - 1]).has_won
-}
-
-proof fn stays_won(cartridge: Cartridge, route: [Buttons], won_at: Int, later: Int) {
-  require 0 <= won_at <= later <= route.size, played(cartridge, route[..won_at]).has_won
-  decreases later
-  claim played(cartridge, route[..later]).has_won
-
-  if won_at < later { stays_won(cartridge, route, won_at, later - 1) }
 }
 
 proof fn same_bits(held: Buttons) {

@@ -1,5 +1,3 @@
-import ./assembler { Assembler }
-
 test "frames with the same buttons share a word" {
   expect to_words([40, 40, 40, 0, 0, 1]).join(" ") == "right+b:3 wait:2 up:1"
   expect to_words([63]).join(" ") == "up+down+left+right+a+b:1"
@@ -40,18 +38,4 @@ test "a word that isn't a hold is refused" {
   )
 
   expect from_words(["a:1", word]) fails BadWord { .. }
-}
-
-test "a replay stops at the frame that wins" {
-  var program = Assembler.new()
-  program.emit([:read_buttons, :store(0)])
-  program.unless_zero((edit pressed) => pressed.emit([:win]))
-  cartridge = program.finish([])
-  lost = replay(cartridge, [0, 0], _ => {})
-  expect lost.frames == 2 and not lost.state.has_won
-
-  var watched = List<(u8, Bool)>()
-  won = replay(cartridge, [0, 9, 3], state => watched.push((state.memory[0], state.has_won)))
-  expect won.frames == 2 and won.state.has_won
-  expect watched == [(0, false), (9, true)]
 }

@@ -2,7 +2,8 @@
 // console and of routes from power-on, with no word of how states are stored. Nothing here is
 // compiled.
 import ./machine { Address, Buttons, Cartridge }
-import ./route { Route, after_hold, played, wins_exactly, with_hold }
+import ./playback { after_hold, played, wins_exactly }
+import ./route { Route, with_hold }
 import ./terms { Findings, hold_lengths }
 
 // One of the routes leaves this value at this address.

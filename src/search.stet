@@ -19,7 +19,8 @@ import ./lanes {
   lane_count, lane_of, lanes_where, row_of,
 }
 import ./machine { Address, Buttons, Memory, State, memory_size }
-import ./route { Route, after_hold, played, wins_exactly, with_hold }
+import ./playback { after_hold, played, wins_exactly }
+import ./route { Route, with_hold }
 import ./rules {
   History, are_rightly_kept, has_no_faster_win, has_nothing_new, is_branch_of, is_shown,
   shows_something_new, wins_within,

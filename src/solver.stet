@@ -9,7 +9,8 @@ part proofs/solver
 import masks
 import ./lanes { Game, Lane, Lanes, buttons_in, lane_buttons, lane_count, lane_of }
 import ./machine { Buttons, Cartridge, State }
-import ./route { Route, played, wins_exactly }
+import ./playback { played, wins_exactly }
+import ./route { Route }
 import ./rules { follows, goes_first, is_fastest, is_unwinnable, wins_tie, wins_ties }
 import ./steps { CompactSave, Step, is_save_of }
 import ./terms { Capacity }

@@ -1,5 +1,6 @@
 import random
 import ./machine { Cartridge, Instruction, State }
+import ./model/plain_replay
 import ./samples { SmallCapacity, game_of, race, small_game, tangled_game }
 
 fn answer_of(cartridge: Cartridge, capacity: Capacity, opening: Route = []) -> Answer {
@@ -15,7 +16,7 @@ fn tie_break(route: Route) -> List<(Int, u8)> {
 // routes to settle ties, so the order in which it tries them doesn't matter. Returns none if the
 // game has more than `max_states`.
 fn plain_answer(cartridge: Cartridge, max_states: Size, opening: Route = []) -> Answer? {
-  ending = route.replay(cartridge, opening, _ => {})
+  ending = plain_replay.play(cartridge, opening, _ => {})
   if ending.state.has_won { return :fastest(copy opening[..ending.frames]) }
   var seen = Set<State>(), reached = Map<State, Route>()
   reached[ending.state] = opening

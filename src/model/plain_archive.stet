@@ -1,7 +1,8 @@
 // A model that the command never runs: the saves that the plain search can still branch from,
 // oldest first. The command's search keeps its own in src/fans.stet.
 import /src/machine { Cartridge, State }
-import /src/route { Route, played }
+import /src/playback { played }
+import /src/route { Route }
 import /src/terms { Capacity }
 
 // A whole state, and the route that led to it from power-on.

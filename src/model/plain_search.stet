@@ -1,7 +1,8 @@
 // A model that the command never runs: the search, written plainly, with a whole console for each
 // branch. Tests compare src/search.stet with it, so the two mustn't share their logic.
 import /src/machine { Buttons, Cartridge }
-import /src/route { Route, played, wins_exactly, with_hold }
+import /src/playback { played, wins_exactly }
+import /src/route { Route, with_hold }
 import /src/terms { Capacity, Effort, Findings, button_choices, hold_lengths, longest_hold }
 import ./plain_archive { Archive, PlainSave }
 import ./plain_novelty { Seen }

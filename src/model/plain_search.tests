@@ -1,4 +1,5 @@
 import /src/samples { SmallCapacity, game_of, race, small_game, small_game_addresses }
+import ./plain_replay
 
 test "a win counts even if the memory shows nothing new" {
   findings = explore(game_of([:read_buttons, :add_number(256 - 37)]), 1)
@@ -30,7 +31,7 @@ fn plain_best(cartridge: Cartridge, capacity: Int) -> Route? {
     for length in [8, 4, 2, 1] {
       for number in 0..kept.size {
         if number < kept.size - capacity or kept[number].size + length != frame { continue }
-        parent = route.replay(cartridge, kept[number], _ => {}).state
+        parent = plain_replay.play(cartridge, kept[number], _ => {}).state
         for buttons in choices {
           var state = copy parent, inputs = kept[number]
           while inputs.size < frame and not state.has_won {
@@ -60,7 +61,7 @@ test "it reports what a plain search does, within its limit" (seed: u32, capacit
   expect findings.best == plain_best(game, capacity)
   expect findings.effort.most_archived <= min(capacity, findings.effort.kept)
   if findings.best is some(best) {
-    ending = route.replay(game, best, _ => {})
+    ending = plain_replay.play(game, best, _ => {})
     expect ending.frames == best.size and ending.state.has_won
   }
 }
