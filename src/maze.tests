@@ -1,15 +1,9 @@
 import random
 import ./circuit
-import ./engine
-import ./machine { Buttons }
+import ./model/game_rules { Player, symbol_at }
 import ./model/plain_replay
-import ./route { Route }
+import ./route
 import ./samples { drawn_maze, walled }
-
-fn symbol_at(layout: Layout, spot: Position) -> u8 {
-  if spot.x < 0 or spot.y < 0 { return '#' }
-  layout.rows.get(spot.y / 4)?.get(spot.x / 4) else '#'
-}
 
 const original: Level = built_in(:original)
 
@@ -77,26 +71,6 @@ test "jumping over a goal doesn't win, and landing on any does" {
   expect jumped.state.has_won and jumped.frames == 14 and position(jumped.state.memory).x == 41
 }
 
-// The game's rules, as README.md gives them.
-type Player { spot: Position, heading: u8 = 0, run_frames: Int = 0 }
-
-fn Player.move(edit self, level: Level, buttons: Buttons) {
-  heading = buttons % 16
-  @run_frames = if buttons >= 32 and heading == @heading { @run_frames + 1 } else { 0 }
-  @heading = heading
-  var pixels = min(1 + @run_frames / 4, 4) + Int(buttons / 16 % 2)
-  if level.edition == :patched { pixels = min(pixels, 4) }
-  landing = match heading {
-    1 => Position { ..@spot, y: @spot.y - pixels }
-    2 => Position { ..@spot, y: @spot.y + pixels }
-    4 => Position { ..@spot, x: @spot.x - pixels }
-    8 => Position { ..@spot, x: @spot.x + pixels }
-    else => @spot
-  }
-
-  if symbol_at(level.layout, landing) == '#' { @run_frames = 0 } else { @spot = landing }
-}
-
 test "the cartridge follows the game's rules" (edition: Edition, seed: u32) {
   expect_rules(built_in(edition), seed)
   expect_rules(Level { layout: drawn_maze(seed, 64), edition }, seed)
@@ -127,53 +101,4 @@ fn expect_rules(level: Level, seed: u32) {
       if state.has_won { return }
     }
   }
-}
-
-// The fastest route with this opening by those rules, with no console. Buttons are tried in the
-// order of ties.
-fn fastest_by_the_rules(level: Level, opening: Route) -> Route? {
-  choices = List.filled_by(64, bits => Buttons(bits)).sorted_by(bits => (bits.count_ones(), bits))
-  (column, row) = level.layout.start
-  var start = Player { spot: Position { x: column * 4 + 2, y: row * 4 + 2 } }
-  for frame, buttons in opening {
-    start.move(level, buttons)
-    if symbol_at(level.layout, start.spot) == 'G' { return copy opening[..frame + 1] }
-  }
-
-  var queue = Deque<(Player, Route)>(), seen = Set<Player>()
-  queue.push_back((start, opening))
-  while queue.pop_front() is some((parent, inputs)) {
-    for buttons in choices {
-      var player = copy parent
-      player.move(level, buttons)
-      if symbol_at(level.layout, player.spot) == 'G' { return inputs + [buttons] }
-      player.run_frames = min(player.run_frames, 12)  // It's at top speed by then.
-      if seen.add(player) { queue.push_back((player, inputs + [buttons])) }
-    }
-  }
-
-  none
-}
-
-test "solve finds the fastest route that the game's rules allow" {
-  level = Level { layout: drawn_maze(u32(each(0..16)), 8), edition: each(Edition.all) }
-  expect_fastest(level, [])
-}
-
-test "solve finds the fastest finish that the game's rules allow" {
-  seed = u32(each(16..32))
-  level = Level { layout: drawn_maze(seed, 8), edition: each(Edition.all) }
-  var rng = random.new(seed), opening: Route = []
-
-  // Each hold runs in one direction, so that the opening may end with momentum.
-  for _ in 0..rng.between(1, 3) {
-    opening.grow_by(rng.between(1, 9), Buttons(32 + 16 * rng.below(2) + (1 << rng.below(4))))
-  }
-
-  expect_fastest(level, opening)
-}
-
-fn expect_fastest(level: Level, opening: Route) {
-  expect engine.solve(level, opening, 2_000_000)
-    == if fastest_by_the_rules(level, opening) is some(best) { :fastest(best) } else { :unwinnable }
 }

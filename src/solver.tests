@@ -1,7 +1,10 @@
 import random
+import ./engine
 import ./machine { Cartridge, Instruction, State }
+import ./maze { Edition, Level, Position }
+import ./model/game_rules { Player, symbol_at }
 import ./model/plain_replay
-import ./samples { SmallCapacity, game_of, race, small_game, tangled_game }
+import ./samples { SmallCapacity, drawn_maze, game_of, race, small_game, tangled_game }
 
 fn answer_of(cartridge: Cartridge, capacity: Capacity, opening: Route = []) -> Answer {
   solve(Game.of(cartridge) else panic("this game has no circuit"), opening, capacity)
@@ -129,4 +132,53 @@ test "a game is only unwinnable if every state fit in the archive" {
   game = game_of([:read_buttons, :add(0), :store(0), :set(1)])
   expect answer_of(game, 90) == :unwinnable
   expect answer_of(game, each(1, 89)) == :unfinished
+}
+
+// The fastest route with this opening by the game's rules, with no console. Buttons are tried in
+// the order of ties.
+fn fastest_by_the_rules(level: Level, opening: Route) -> Route? {
+  choices = List.filled_by(64, bits => Buttons(bits)).sorted_by(bits => (bits.count_ones(), bits))
+  (column, row) = level.layout.start
+  var start = Player { spot: Position { x: column * 4 + 2, y: row * 4 + 2 } }
+  for frame, buttons in opening {
+    start.move(level, buttons)
+    if symbol_at(level.layout, start.spot) == 'G' { return copy opening[..frame + 1] }
+  }
+
+  var queue = Deque<(Player, Route)>(), seen = Set<Player>()
+  queue.push_back((start, opening))
+  while queue.pop_front() is some((parent, inputs)) {
+    for buttons in choices {
+      var player = copy parent
+      player.move(level, buttons)
+      if symbol_at(level.layout, player.spot) == 'G' { return inputs + [buttons] }
+      player.run_frames = min(player.run_frames, 12)  // It's at top speed by then.
+      if seen.add(player) { queue.push_back((player, inputs + [buttons])) }
+    }
+  }
+
+  none
+}
+
+test "solve finds the fastest route that the game's rules allow" {
+  level = Level { layout: drawn_maze(u32(each(0..16)), 8), edition: each(Edition.all) }
+  expect_fastest(level, [])
+}
+
+test "solve finds the fastest finish that the game's rules allow" {
+  seed = u32(each(16..32))
+  level = Level { layout: drawn_maze(seed, 8), edition: each(Edition.all) }
+  var rng = random.new(seed), opening: Route = []
+
+  // Each hold runs in one direction, so that the opening may end with momentum.
+  for _ in 0..rng.between(1, 3) {
+    opening.grow_by(rng.between(1, 9), Buttons(32 + 16 * rng.below(2) + (1 << rng.below(4))))
+  }
+
+  expect_fastest(level, opening)
+}
+
+fn expect_fastest(level: Level, opening: Route) {
+  expect engine.solve(level, opening, 2_000_000)
+    == if fastest_by_the_rules(level, opening) is some(best) { :fastest(best) } else { :unwinnable }
 }
