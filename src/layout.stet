@@ -1,11 +1,12 @@
 // A maze's tiles, and the file format that they're read from.
+import io
 
 const min_side = 3
 const max_side = 64
-pub const max_file_size = 1_000_000
+const max_file_size = 1_000_000
 
 const symbols = ascii_set("#.SG")
-pub const file_bytes = ascii_set("#.SG\r\n")
+const file_bytes = ascii_set("#.SG\r\n")
 
 // A column and a row.
 pub type Tile = (Int, Int)
@@ -67,12 +68,24 @@ BadMaze is Shown {
 }
 
 // A file that's over the limit is too large, unless a byte within the limit is one that no maze
-// has. Otherwise a bad row is reported before any fault of the whole maze.
-pub fn parse(file: [u8]) -> Layout {
+// has, which makes a bad row. Reading stops past the limit or after such a byte, since what follows
+// can't change why the file is refused.
+pub fn read(path: Path) -> Layout {
+  var reader = io.reader(path), file = List<u8>()
+  while reader.next() is some(chunk) {
+    file.extend(chunk)
+    if file.size > max_file_size or not chunk.all(byte => file_bytes.has(byte)) { break }
+  }
+
   if file.size > max_file_size and file[..max_file_size].all(byte => file_bytes.has(byte)) {
     fail BadMaze.too_large
   }
 
+  parse(file)
+}
+
+// A bad row is reported before any fault of the whole maze.
+pub fn parse(file: [u8]) -> Layout {
   var rows = List<Text>(), start: Tile? = none, count = 0
   var rest = file
   while not rest.is_empty() {

@@ -3,7 +3,7 @@
 import cli
 import io
 import ./engine
-import ./layout { Layout }
+import ./layout
 import ./maze { Edition, Level }
 import ./playback { wins_exactly }
 import ./route
@@ -36,7 +36,9 @@ const exit_won: u8 = 0
 const exit_not_won: u8 = 1
 const exit_bad_usage: u8 = 2
 
-// Nothing reads on in a file or a pipe once it has had more than 1,000,000 bytes of it.
+// Nothing reads on in a file or a pipe once it has had more than 1,000,000 bytes of it. The
+// number is spelled out apart from `max_file_size` in src/layout.stet, so that a slip there is
+// caught. These claims are here since only this file's cover the whole program.
 claim before io.Reader.next(input) { input.position() <= 1_000_000 }
 claim never uses files except [io.reader, io.Reader.next]
 claim never uses Stdin except [io.Reader.next]
@@ -74,7 +76,7 @@ fn run_options() -> u8 {
   edition: Edition = if options.patched { :patched } else { :original }
   var level = maze.built_in(edition)
   if options.maze is some(file) {
-    level.layout = read_layout(file.path()) catch e {
+    level.layout = layout.read(file.path()) catch e {
       return match e {
         io.Error(error) => io.report(exit_bad_usage, "speedrun: {error}")
         layout.BadMaze(fault) => io.report(exit_bad_usage, "speedrun: {file}: {fault}")
@@ -90,19 +92,6 @@ fn run_options() -> u8 {
   } catch e {
     io.report(exit_bad_usage, "speedrun: {e}")
   }
-}
-
-// Reading stops past the limit, or after a byte that no maze has, since what follows can't change
-// why the file is refused.
-fn read_layout(path: Path) -> Layout {
-  var reader = io.reader(path), file = List<u8>()
-  while reader.next() is some(chunk) {
-    file.extend(chunk)
-    if file.size > layout.max_file_size { break }
-    if not chunk.all(byte => layout.file_bytes.has(byte)) { break }
-  }
-
-  layout.parse(file)
 }
 
 const full_warning = "The archive filled up. A larger --archive may find a faster route."
