@@ -367,7 +367,8 @@ test "--help lists --archive with both defaults" with scenarios {
     expect line.contains("search (1024 by default)") and line.contains("solve (2000000 by default)")
 
     // The help's numbers are written by hand.
-    expect default_search_archive == 1024 and default_solve_archive == 2_000_000
+    expect command_line.default_search_archive == 1024
+    expect command_line.default_solve_archive == 2_000_000
   })
 }
 
