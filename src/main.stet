@@ -1,4 +1,5 @@
 // The command starts here. src/command_line.stet says what to do, and src/commands.stet does it.
+// Its tests are in src/end_to_end.
 import cli
 import io
 import ./command_line
