@@ -1,17 +1,17 @@
 #!/bin/sh
-# Gives the built program, $PROGRAM, mazes that don't end, which it has to refuse without waiting.
+# Gives the built program, $PROGRAM, files that don't end or can't be read, which it has to refuse
+# without waiting.
 set -eu
+. "$(dirname "$0")/helpers.sh"
+time_limit=20
 
-# Reads this file as the maze, and checks the exit code and the message.
+# Reads this file as the maze, and checks that it's refused with this message.
 expect_refusal() {
-  code=0
-  timeout 20 "$PROGRAM" --maze "$1" > out 2>&1 || code=$?
-  [ "$code" = 2 ] && grep -q "^speedrun: $1: $2" out || {
-    echo "$1: exited with $code, and not with 2 and '$2':"
-    cat out
-    exit 1
-  }
+  run 2 --maze "$1"
+  expect_line "speedrun: $1: $2" err
 }
+
+bad_symbol='a row may only have the symbols #, \., S and G'
 
 # Prints this many bytes of wall.
 walls() { yes '####' | head -c "$1"; }
@@ -27,7 +27,15 @@ yes '####' | timeout 20 head -c 1000001 >&3 &
 expect_refusal full 'too large to be a maze'
 wait
 printf '####\n#x' >&4
-expect_refusal stray 'line 2: a row may only'
+expect_refusal stray "line 2: $bad_symbol"
 
 # One byte fewer is read to its end.
-walls 1000000 | expect_refusal /dev/stdin '.* but this has 200000$'
+walls 1000000 | expect_refusal /dev/stdin 'a maze has 3 to 64 rows, but this has 200000'
+
+# A file with no end is refused at its first bad row.
+expect_refusal /dev/zero "line 1: $bad_symbol"
+
+# A folder can't be read.
+mkdir levels
+run 2 --maze levels
+expect_line 'speedrun: "levels": .*' err

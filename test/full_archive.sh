@@ -1,22 +1,11 @@
 #!/bin/sh
 # Searches a room that fills the default archive, in the built program, $PROGRAM.
 set -eu
+. "$(dirname "$0")/helpers.sh"
+time_limit=60
 
-# Prints a symbol some number of times.
-repeat() { printf "%$2s" '' | tr ' ' "$1"; }
-
-# An open room of 64 by 64, with the start in the middle and the goal in the last corner.
-{
-  echo "$(repeat '#' 64)"
-  for row in $(seq 61); do
-    if [ "$row" = 32 ]; then middle=S; else middle=.; fi
-    echo "#$(repeat . 31)$middle$(repeat . 30)#"
-  done
-  echo "#$(repeat . 61)G#"
-  echo "$(repeat '#' 64)"
-} > room.txt
-
-timeout 60 "$PROGRAM" --maze room.txt > out
+open_room G > room.txt
+run 0 --maze room.txt
 head -n 8 out > top
 diff - top <<'END'
 Played 5,285,405 frames in 3,207,360 branches.
@@ -33,7 +22,7 @@ END
 [ "$(tail -n +9 out | cksum)" = "2011103887 9427" ]
 
 # With room to spare, it finds a faster route and gives no warning.
-timeout 60 "$PROGRAM" --maze room.txt search --archive 100000 > out
+run 0 --maze room.txt search --archive 100000
 head -n 4 out > top
 diff - top <<'END'
 Played 24,888,735 frames in 6,652,608 branches.

@@ -1,8 +1,10 @@
 #!/bin/sh
 # Solves the built-in maze in the built program, $PROGRAM.
 set -eu
+. "$(dirname "$0")/helpers.sh"
+time_limit=30
 
-timeout 30 "$PROGRAM" solve > out
+run 0 solve
 diff - out <<'END'
 Fastest route, 108 frames:
   down+a:4 right+a:1 right+a+b:5 down+a:3 left:1 left+a+b:5
@@ -36,12 +38,13 @@ Fastest route, 108 frames:
 Won in 108 frames, slipping through 2 walls (**).
 END
 
-# REVIEWS.md gives this time, from a model that was written apart from the program.
-timeout 30 "$PROGRAM" --patched solve > out
-grep -qx 'Fastest route, 293 frames:' out
-"$PROGRAM" --patched replay $(grep '^  [a-z]' out) | grep -qx 'Won in 293 frames, slipping through no walls\.'
+# A model that was written apart from the program gave this time too.
+run 0 --patched solve
+expect_line 'Fastest route, 293 frames:'
+run 0 --patched replay $(holds)
+expect_line 'Won in 293 frames, slipping through no walls\.'
 
-timeout 30 "$PROGRAM" solve down:8 right+b:10 > out
+run 0 solve down:8 right+b:10
 diff - out <<'END'
 Fastest route with this opening, 116 frames:
   down:8 right+b:10 down+a:4 left+a:1 left+a+b:5 down+a:3
@@ -76,6 +79,8 @@ Won in 116 frames, slipping through 2 walls (**).
 END
 
 # A day's wait changes nothing but the time, and the whole route replays in just that many frames.
-timeout 60 "$PROGRAM" solve $(yes wait:999 | head -n 5000) > out
-grep -qx 'Fastest route with this opening, 4995108 frames:' out
-"$PROGRAM" replay $(grep '^  [a-z]' out) | grep -qx 'Won in 4,995,108 frames, slipping through 2 walls (\*\*)\.'
+time_limit=60
+run 0 solve $(yes wait:999 | head -n 5000)
+expect_line 'Fastest route with this opening, 4995108 frames:'
+run 0 replay $(holds)
+expect_line 'Won in 4,995,108 frames, slipping through 2 walls (\*\*)\.'

@@ -2,14 +2,17 @@
 # Searches both editions at many archive sizes in the built program, $PROGRAM, and replays each
 # route. All that's printed has to match the checksums below, which come from the plain search.
 set -eu
+. "$(dirname "$0")/helpers.sh"
+time_limit=10
 
-# Prints a search with these options, and then the replay of its route.
+# Prints a search with these options, and then the replay of its route. Some searches fail, so an
+# exit code is printed for the checksum, and isn't checked by `run`.
 search_and_replay() {
   size=$1
   shift
-  timeout 10 "$PROGRAM" "$@" search --archive "$size" > found || echo "exited with $?"
-  cat found
-  timeout 10 "$PROGRAM" "$@" replay $(grep '^  [a-z]' found) || echo "exited with $?"
+  timeout "$time_limit" "$PROGRAM" "$@" search --archive "$size" > out || echo "exited with $?"
+  cat out
+  timeout "$time_limit" "$PROGRAM" "$@" replay $(holds) || echo "exited with $?"
 }
 
 checksum() { search_and_replay "$@" | cksum | cut -d ' ' -f 1; }

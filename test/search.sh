@@ -1,26 +1,15 @@
 #!/bin/sh
-# Runs the whole search in the built program, $PROGRAM, and replays the routes that it prints.
+# Searches the built-in maze in the built program, $PROGRAM, and replays the routes that it prints.
 set -eu
-
-# Runs the program, saves what it prints in the file out, and checks its exit code.
-run() {
-  expected=$1
-  shift
-  code=0
-  timeout 10 "$PROGRAM" "$@" > out || code=$?
-  [ "$code" = "$expected" ] || { echo "$*: exited with $code, not $expected"; exit 1; }
-}
-
-expect_line() {
-  grep -qx -- "$1" out || { echo "expected the line '$1' in:"; cat out; exit 1; }
-}
+. "$(dirname "$0")/helpers.sh"
+time_limit=10
 
 # Checks that the route in out wins at the frame claimed and no sooner, given these options.
 check_route() {
   frames=$(sed -n 's/^Best route, \([0-9]*\) frames:$/\1/p' out)
-  holds=$(grep '^  [a-z]' out)
-  [ "$(printf '%s\n' $holds | awk -F: '{ total += $2 } END { print total }')" = "$frames" ]
-  run 0 "$@" replay $holds
+  route=$(holds)
+  [ "$(printf '%s\n' $route | awk -F: '{ total += $2 } END { print total }')" = "$frames" ]
+  run 0 "$@" replay $route
   expect_line "Won in $frames frames, .*"
 }
 
@@ -34,7 +23,7 @@ cmp first out
 check_route
 
 # That route needs the flaw, and without it the robot goes the long way round.
-run 1 --patched replay $holds
+run 1 --patched replay $route
 run 0 --patched
 expect_line 'Won in 294 frames, slipping through no walls\.'
 check_route --patched
