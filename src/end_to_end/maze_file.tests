@@ -64,3 +64,11 @@ test "a maze that can't be read is refused" with scenarios {
       == CommandResult { exit_code: 2, stderr: "speedrun: \"lost.txt\": no such file or folder\n" }
   })
 }
+
+test "the last --maze counts, and its fault is reported before a bad hold" with scenarios {
+  with_tool(() => {
+    write_file("level.txt", "#####\n#S.G#\n#..S#\n#####\n")
+    expect run_command("--maze lost.txt --maze level.txt replay jump:2")
+      == CommandResult { exit_code: 2, stderr: "speedrun: level.txt: line 3: there's a second S\n" }
+  })
+}

@@ -84,3 +84,24 @@ test "an opening that wins is reported as far as the frame that wins" with scena
     expect run_command("--maze level.txt solve --archive 1 {holds}") == CommandResult { stdout }
   })
 }
+
+test "an opening is cut short within a later hold, but a bad hold is still refused" with scenarios {
+  with_tool(() => {
+    write_file("level.txt", walled_off_maze)
+    command = "--maze level.txt solve right:1 right+b:2 right+a+b:10 right+b:9 left:5"
+    stdout = """
+      Fastest route with this opening, 14 frames:
+        right:1 right+b:2 right+a+b:10 right+b:1
+
+      ████████████████████████████
+      ██S → → → → → → → → **→ G ██
+      ████████████████████████████
+      Won in 14 frames, slipping through 1 wall (**).
+
+      """
+    expect run_command(command) == CommandResult { stdout }
+
+    refused = run_command("{command} down:1000")
+    expect refused.exit_code == 2 and refused.stdout == "" and refused.stderr.contains("down:1000")
+  })
+}

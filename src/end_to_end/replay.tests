@@ -54,3 +54,93 @@ test "a runner's own maze is replayed, wherever --maze is given" with scenarios 
     expect run_command("--patched replay {holds} --maze=level.txt") == CommandResult { stdout }
   })
 }
+
+test "waiting or holding two directions moves the player nowhere" with scenarios {
+  with_tool(() => {
+    stdout = """
+      ██████████████████████████████████████████████████████████████████████████████
+      ██S ██          ██              ██      ██  ██              ██              ██
+      ██↓ ██████████  ██  ██  ██████  ██  ██  ██  ██  ██████  ██  ██████  ██████  ██
+      ██→ → → → @ ██      ██  ██  ██      ██  ██  ██  ██  ██  ██          ██      ██
+      ██████████  ██  ██████  ██  ██████████  ██  ██  ██  ██  ██████████████  ██████
+      ██          ██      ██  ██  ██          ██      ██  ██    G ██      ██      ██
+      ██  ██████████████████  ██  ██  ██████████  ██████  ██████  ██  ██  ██████  ██
+      ██      ██          ██  ██  ██          ██  ██          ██  ██  ██      ██  ██
+      ██████  ██  ██████  ██  ██  ██████████  ██  ██  ██████████  ██████████  ██  ██
+      ██      ██  ██  ██  ██  ██          ██  ██      ██          ██          ██  ██
+      ██  ██████  ██  ██  ██  ██  ██  ██████  ██████  ██  ██████████  ██████████  ██
+      ██      ██  ██      ██  ██  ██      ██  ██  ██  ██      ██      ██          ██
+      ██████  ██  ██████  ██  ██████████  ██  ██  ██  ██████  ██████  ██  ██████████
+      ██      ██      ██      ██      ██      ██      ██      ██      ██  ██      ██
+      ██  ██████████  ██████████  ██  ██  ██████████████  ██████  ██████  ██  ██  ██
+      ██  ██          ██      ██  ██  ██              ██  ██              ██  ██  ██
+      ██  ██  ██████████  ██  ██  ██  ██████████████  ██  ██  ██████████████  ██  ██
+      ██  ██              ██      ██      ██      ██  ██  ██                  ██  ██
+      ██  ██████████████████████████████  ██  ██████  ██  ██████████████████████  ██
+      ██                                  ██              ██                      ██
+      ██████████████████████████████████████████████████████████████████████████████
+      Not won after 22 frames, slipping through no walls.
+
+      """
+    expect run_command("replay down:8 up+right:3 wait:2 b+right:9")
+      == CommandResult { exit_code: 1, stdout }
+  })
+}
+
+test "the robot's route doesn't win once the flaw is patched" with scenarios {
+  with_tool(() => {
+    holds = "down+a:3 right+a:1 right+a+b:5 down+a:4 left+a:2 left+a+b:4 down+a:4 right:1"
+      + " right+a:2 down+a:4 left:1 left+a:2 down+a:4 right:1 right+a:2 down+a:4 left:1"
+      + " left+a:2 down+a+b:9 right+a:1 right+a+b:13 right+b:2 right+a+b:8 up:1 up+a+b:8"
+      + " right+a:4 up+a:3 left+a:3 up+a:4 right+a:2 right+a+b:4 up+a:1 up+a+b:6"
+    stdout = """
+      ██████████████████████████████████████████████████████████████████████████████
+      ██S ██          ██              ██      ██  ██              ██              ██
+      ██↓ ██████████  ██  ██  ██████  ██  ██  ██  ██  ██████  ██  ██████  ██████  ██
+      ██→ → → → ↓ ██      ██  ██  ██      ██  ██  ██  ██  ██  ██          ██      ██
+      ██████████↓ ██  ██████  ██  ██████████  ██  ██  ██  ██  ██████████████  ██████
+      ██↓ ← ← ← ← ██      ██  ██  ██          ██      ██  ██    G ██      ██      ██
+      ██↓ ██████████████████  ██  ██  ██████████  ██████  ██████  ██  ██  ██████  ██
+      ██→ → ↓ ██          ██  ██  ██          ██  ██          ██  ██  ██      ██  ██
+      ██████↓ ██  ██████  ██  ██  ██████████  ██  ██  ██████████  ██████████  ██  ██
+      ██↓ ← ← ██  ██  ██  ██  ██          ██  ██      ██          ██          ██  ██
+      ██↓ ██████  ██  ██  ██  ██  ██  ██████  ██████  ██  ██████████  ██████████  ██
+      ██→ → ↓ ██  ██      ██  ██  ██      ██  ██  ██  ██      ██      ██          ██
+      ██████↓ ██  ██████  ██  ██████████  ██  ██  ██  ██████  ██████  ██  ██████████
+      ██↓ ← ← ██      ██      ██      ██      ██      ██      ██      ██  ██      ██
+      ██↓ ██████████  ██████████  ██  ██  ██████████████  ██████  ██████  ██  ██  ██
+      ██↓ ██          ██      ██  ██  ██              ██  ██              ██  ██  ██
+      ██↓ ██  ██████████  ██  ██  ██  ██████████████  ██  ██  ██████████████  ██  ██
+      ██↓ ██              ██      ██  → @ ██      ██  ██  ██                  ██  ██
+      ██↓ ██████████████████████████████↑ ██  ██████  ██  ██████████████████████  ██
+      ██→ → → → → → → → → → → → → → → → ↑ ██              ██                      ██
+      ██████████████████████████████████████████████████████████████████████████████
+      Not won after 116 frames, slipping through no walls.
+
+      """
+    expect run_command("--patched replay {holds}") == CommandResult { exit_code: 1, stdout }
+  })
+}
+
+test "a wall that's slipped through twice counts once, and the start hides the @" with scenarios {
+  with_tool(() => {
+    maze = """
+      ######################
+      #S........#..........#
+      ###################.G#
+      ######################
+
+      """
+    write_file("level.txt", maze)
+    holds = "right:1 right+b:2 right+a+b:10 right+b:9 left+a+b:40 left:4"
+    stdout = """
+      ████████████████████████████████████████████
+      ██S ← ← ← ← ← ← ← ← **← ← ← ← ← ← ← ← ← ← ██
+      ██████████████████████████████████████  G ██
+      ████████████████████████████████████████████
+      Not won after 66 frames, slipping through 1 wall (**).
+
+      """
+    expect run_command("--maze level.txt replay {holds}") == CommandResult { exit_code: 1, stdout }
+  })
+}
