@@ -8,7 +8,8 @@ import ./machine { Address, Memory }
 // A byte's top six bits choose its place in the line, and the other two choose a bit there.
 type Line = [u8; 64]
 
-// These repeat, so that a vector can look a byte up as it is.
+// Values have a byte's low four bits, and addresses its high four. These repeat, so that a vector
+// can look a byte up as it is.
 const value_bits: Row = row_of(byte => u8(1) << (byte % 4))
 const address_bits: Row = row_of(byte => u8(16) << (byte % 4))
 
@@ -32,7 +33,11 @@ pub inline fn Sieve.new() -> Sieve {
   claim every address: Address, value: u8 { result.has(address, value) == (value == 0) }
 
   var sieve = Sieve { lines: [[0; 64]; 256] }
+
+  // Every address has shown 0, so the line for that value has all four `address_bits` in each byte.
   sieve.lines[0] = [0xf0; 64]
+
+  // And each address's own line has the value 0.
   for edit line in sieve.lines { line[0] |= value_bits[0] }
   sieve
 }
