@@ -1,6 +1,6 @@
 import random
 import ./maze { Edition }
-import ./samples { cartridge_of, tangled_game }
+import ./samples { cartridge_of, circuit_of, tangled_game }
 
 fn expect_same_frames(cartridge: Cartridge, circuit: Circuit, seed: u32) {
   var rng = random.new(seed), state = machine.power_on()
@@ -45,7 +45,7 @@ test "paths are told apart however their jumps cross" (seed: u32) {
   var rng = random.new(seed)
   for _ in 0..20 {
     game = jumpy_game(edit rng)
-    circuit = translate(game) else panic("this game has no circuit")
+    circuit = circuit_of(game)
     for choice in 0..9 {
       var state = machine.power_on()
       state.memory[..3].copy_from([u8(choice / 3), u8(choice % 3), 1])
@@ -65,14 +65,14 @@ test "most generated games have a circuit" {
 
 test "the maze has a circuit, and its next frame depends on four bytes" {
   game = maze.cartridge(maze.built_in(each(Edition.all)))
-  circuit = translate(game) else panic("the maze has no circuit")
+  circuit = circuit_of(game)
   expect circuit.inputs.map(cell => cell.address).sorted() == [0, 1, 2, 3]
   expect_same_frames(game, circuit, u32(each(0..10)))
 }
 
 test "a byte can be halved any number of times" {
   game = cartridge_of([:load(0)] + List.filled(each(0..12), Instruction.halve) + [:store(1)])
-  expect_same_frames(game, translate(game) else panic("this game has no circuit"), 1)
+  expect_same_frames(game, circuit_of(game), 1)
 }
 
 fn has_circuit(program: [Instruction]) -> Bool { translate(cartridge_of(program)) is not none }

@@ -1,7 +1,7 @@
 import random
 import ./machine { State }
 import ./maze { Edition }
-import ./samples { cartridge_of, tangled_game }
+import ./samples { cartridge_of, in_lanes, tangled_game }
 
 // Holds each choice of buttons in a lane, and on a plain console beside it.
 fn expect_same_frames(cartridge: Cartridge, game: Game, start: State) {
@@ -33,14 +33,14 @@ test "each lane plays the maze as a console does" (edition: Edition, x: u8, y: u
   cartridge = maze.cartridge(maze.built_in(edition))
   var start = machine.power_on()
   start.memory[..4].copy_from([x % 160, y % 90, 8, momentum % 13])
-  expect_same_frames(cartridge, Game.of(cartridge) else panic("the maze has no circuit"), start)
+  expect_same_frames(cartridge, in_lanes(cartridge), start)
 }
 
 test "data is read in line with the first lane, away from it, and outside the corner" (seed: u32) {
   var rng = random.new(seed)
   data =
     List.filled_by(rng.between(60, 70) * page_size + rng.below(page_size), _ => u8(rng.below(256)))
-  game = Game.of(cartridge_of([], data)) else panic("an empty program has a circuit")
+  game = in_lanes(cartridge_of([], data))
   for limit in [corner_size, corner_size + 1, 256] {
     var pages = [u8(rng.below(limit)); lane_count], places = [u8(rng.below(limit)); lane_count]
     for lane in 1..lane_count {
@@ -56,7 +56,7 @@ test "data is read in line with the first lane, away from it, and outside the co
 
 test "a read just past the corner doesn't wrap around it" {
   data = List.filled_by(65 * page_size, at => u8(at % 251))
-  game = Game.of(cartridge_of([], data)) else panic("an empty program has a circuit")
+  game = in_lanes(cartridge_of([], data))
   (page, place) = each((64, 0), (0, 64))
   expect game.read_data([u8(page); lane_count], [u8(place); lane_count])
     == [data[page * page_size + place]; lane_count]

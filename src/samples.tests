@@ -1,6 +1,8 @@
 // Cartridges and mazes for the tests of several modules.
 import random
 import ./assembler { Assembler }
+import ./circuit { Circuit }
+import ./lanes { Game }
 import ./layout { Layout }
 import ./machine { Cartridge, Instruction, code_size, page_size }
 
@@ -8,6 +10,15 @@ pub fn cartridge_of(program: [Instruction], data: [u8] = []) -> Cartridge {
   var code = [Instruction.end_frame; code_size]
   for at, instruction in program.first_items(code_size) { code[at] = instruction }
   Cartridge { code, data: copy data }
+}
+
+// These two are for a cartridge that's known to have a circuit.
+pub fn circuit_of(cartridge: Cartridge) -> Circuit {
+  circuit.translate(cartridge) else panic("this cartridge has no circuit")
+}
+
+pub fn in_lanes(cartridge: Cartridge) -> Game {
+  Game.of(cartridge) else panic("this cartridge has no circuit")
 }
 
 // A game that runs these instructions, and is won if they leave A at 0.

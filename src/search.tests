@@ -1,10 +1,10 @@
 import ./machine { Cartridge }
 import ./model/plain_search
-import ./samples { SmallCapacity, game_of, race, small_game, tangled_game }
+import ./samples { SmallCapacity, game_of, in_lanes, race, small_game, tangled_game }
 
 // Compares the route and all the counts with the plain search's, and returns them.
 fn checked_findings(cartridge: Cartridge, capacity: Capacity) -> Findings {
-  findings = explore(Game.of(cartridge) else panic("this game has no circuit"), capacity)
+  findings = explore(in_lanes(cartridge), capacity)
   expect findings == plain_search.explore(cartridge, capacity)
   findings
 }

@@ -4,10 +4,15 @@ import ./machine { Cartridge, Instruction, State }
 import ./maze { Edition, Level, Position }
 import ./model/game_rules { Player, symbol_at }
 import ./model/plain_replay
-import ./samples { SmallCapacity, drawn_maze, game_of, race, small_game, tangled_game }
+import ./samples { SmallCapacity, drawn_maze, game_of, in_lanes, race, small_game, tangled_game }
 
 fn answer_of(cartridge: Cartridge, capacity: Capacity, opening: Route = []) -> Answer {
-  solve(Game.of(cartridge) else panic("this game has no circuit"), opening, capacity)
+  solve(in_lanes(cartridge), opening, capacity)
+}
+
+// A game that's won when the frames' sums of buttons add up to 71.
+fn sum_to_71() -> Cartridge {
+  game_of([:read_buttons, :add(0), :store(0), :add_number(256 - 71)])
 }
 
 // Lists compare at the first place where they differ, so the least of these is the better route.
@@ -91,9 +96,8 @@ test "an opening can lose a game that could have been won" {
 
 test "only the state at an opening's end counts against the limit" {
   // The opening goes through 70 states, and leaves the sum 1 short of a win.
-  game = game_of([:read_buttons, :add(0), :store(0), :add_number(256 - 71)])
   opening: Route = List.filled(70, 1)
-  expect answer_of(game, 1, opening) == :fastest(opening + [1])
+  expect answer_of(sum_to_71(), 1, opening) == :fastest(opening + [1])
 }
 
 test "a finish may go back through the state at power-on" {
@@ -114,16 +118,14 @@ test "a tie goes to fewer buttons, and then to the lower sum" {
 }
 
 test "a tie is settled at the first frame that differs" {
-  // This wins when the frames' sums add up to 71. So the first has to be at least 8.
-  game = game_of([:read_buttons, :add(0), :store(0), :add_number(256 - 71)])
-  expect answer_of(game, 100) == :fastest([8, 63])
+  // To win in two frames, the first sum has to be at least 8.
+  expect answer_of(sum_to_71(), 100) == :fastest([8, 63])
 }
 
 test "a full archive still gives a win that's sure, and never a later one" {
   // The first frame's 8 is the fourth state to be kept. With three, there's a win in three frames.
-  game = game_of([:read_buttons, :add(0), :store(0), :add_number(256 - 71)])
-  expect answer_of(game, 4) == :fastest([8, 63])
-  expect answer_of(game, each(1, 2, 3)) == :unfinished
+  expect answer_of(sum_to_71(), 4) == :fastest([8, 63])
+  expect answer_of(sum_to_71(), each(1, 2, 3)) == :unfinished
 }
 
 test "a game is only unwinnable if every state fit in the archive" {
