@@ -33,5 +33,5 @@ SPEC.md and README.md give the rest.
 
 ### What's printed
 - A route's heading has no comma in its number, as in "Best route, 1200 frames:", though the verdict has one.
-- In the drawing, an arrow is the way that the player last left a tile, `**` is a wall that they slipped through, and `@` is where a route that didn't win ends. `S` and `G` are always shown, so a route that ends on the start has no `@`. A wall that's slipped through more than once counts as one wall.
+- In the drawing, `@` is where a route that didn't win ends. `S` and `G` are always shown, so a route that ends on the start has no `@`. A wall that's slipped through more than once counts as one wall.
 - If the output can't be written, the exit code is 101.

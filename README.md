@@ -1,20 +1,22 @@
 # speedrun
 
-A robot that hunts for shortcuts in a console game, knowing only the console's buttons, its memory and a signal that the game is won. It plays about 1.2 million frames, which takes about half a millisecond, and then prints its best route and draws the path. It can also find the fastest route there is, finish an opening of your own, and play a maze of your own.
+This is a robot that hunts for shortcuts on behalf of speedrunners. It plays a maze game on an invented console, knowing only the console's buttons, its memory and a signal that the game is won. Then it prints the fastest route that it found, and draws the path. It can also find the fastest route there is, finish an opening of your own, replay a route, and play a maze of your own.
+
+## Words used here
+- A **frame** is one tick of the game, and routes are timed in frames.
+- A **hold** is some buttons held down for a number of frames. `right+b:10` holds right and B for 10 frames, and `wait:2` holds nothing for 2. The buttons are `up`, `down`, `left`, `right`, `a` and `b`.
+- A **route** is a list of holds that's played from power-on.
+- A **slip** is a step that goes through a wall. The game has a flaw that allows one at top speed. The **original** edition of the game has that flaw, and the **patched** edition doesn't.
+- A **save** is a copy of the game's state. To try a **branch**, the robot restores a save and plays one hold from it.
+- The **archive** is where the robot stores the saves that it has yet to branch from. It has a limit, which `--archive` sets.
+
+## Running it
+From the project's top folder, build the program and run it:
 
     stet build -o tmp/speedrun
-    tmp/speedrun                                     # search
-    tmp/speedrun --patched                           # the same, with the game's flaw fixed
-    tmp/speedrun --archive 64                        # hold at most 64 save states, and not 1,024
-    tmp/speedrun solve                               # find the fastest route there is
-    tmp/speedrun solve down:8 right+b:10             # find the fastest that opens with these holds
-    tmp/speedrun --maze level.txt solve              # any command can play your own maze
-    tmp/speedrun replay down:8 right+b:10            # play your own route from power-on
-    tmp/speedrun replay $(tmp/speedrun | grep '^ ')  # play the robot's
+    tmp/speedrun
 
-It exits with 0 if the game was won, 1 if it wasn't, and 2 for a bad command line or maze file. `right+b:10` holds right and B for 10 frames, and `wait:2` holds nothing for 2.
-
-Options may stand before the command or after it, and with no command it searches. If `--archive` is given twice, the last one counts. `replay` has no archive, and refuses that option.
+The second command searches the built-in maze, and prints this:
 
 ```text
 Played 1,223,864 frames in 337,856 branches.
@@ -52,6 +54,21 @@ Best route, 116 frames:
 Won in 116 frames, slipping through 1 wall (**).
 ```
 
+The first two lines count the robot's work, and the route's holds come next. In the drawing, the player goes from `S` to `G`. Each arrow is the way that they last left a tile, and `**` is a wall that they slipped through.
+
+These are the other things that it can do:
+
+    tmp/speedrun --patched                           # search the patched edition
+    tmp/speedrun --archive 64                        # search with room for 64 saves, and not 1,024
+    tmp/speedrun solve                               # find the fastest route there is
+    tmp/speedrun solve down:8 right+b:10             # find the fastest that opens with these holds
+    tmp/speedrun replay down:8 right+b:10            # play your own route from power-on
+    tmp/speedrun replay $(tmp/speedrun | grep '^ ')  # play the robot's route
+
+The commands are `search`, `solve` and `replay`, and with no command it searches. Options may stand before the command or after it. If `--archive` is given twice, the last one counts. `replay` has no archive, and refuses that option.
+
+It exits with 0 if the game was won, 1 if it wasn't, and 2 for a bad command line or maze file.
+
 ## The console and the game
 The console (src/machine.stet) has a pad, A and B, 256 bytes of memory and 17 instructions. Only its memory and its win signal last from one frame to the next, so those are the whole save state.
 
@@ -60,18 +77,29 @@ The maze cartridge (src/maze.stet) is built by calls to a small assembler. Tiles
 The flaw is that the game only looks for a wall where a step lands, so a 5-pixel step from a wall's very edge goes through it. With that patched, the robot needs 294 frames.
 
 ## Your own maze
-`--maze FILE` works with every command and both editions. Each line is a row of `#` (wall), `.` (floor), `S` and `G`, and ends in LF or CRLF, though the last needn't end.
+`--maze FILE` works with every command and both editions. These commands write a maze that only a slip can win, and solve it:
 
-    ##############
-    #S........#.G#
-    ##############
+    printf '%s\n' '##############' '#S........#.G#' '##############' > tmp/level.txt
+    tmp/speedrun --maze tmp/level.txt solve
 
-There are 3 to 64 rows, all of one length from 3 to 64. The whole border is wall, and there's exactly one `S` and at least one `G`. Landing on any `G` wins, and jumping over one doesn't. Any other file is refused, with its name, its fault and the line of its first bad row.
+The second one prints this:
+
+```text
+Fastest route, 14 frames:
+  right:1 right+b:2 right+a+b:10 right+b:1
+
+████████████████████████████
+██S → → → → → → → → **→ G ██
+████████████████████████████
+Won in 14 frames, slipping through 1 wall (**).
+```
+
+Each line of the file is a row of `#` (wall), `.` (floor), `S` (start) and `G` (goal), and ends in LF or CRLF, though the last needn't end. There are 3 to 64 rows, all of one length from 3 to 64. The whole border is wall, and there's exactly one `S` and at least one `G`. Landing on any `G` wins, and jumping over one doesn't. Any other file is refused, with its name, its fault and the line of its first bad row.
 
 A file or pipe of more than 1,000,000 bytes is refused as "too large to be a maze", without being read to its end. But if its first 1,000,000 bytes hold anything other than those four symbols, CR and LF, it's refused for its first bad row.
 
 ## The search
-The robot restores each save, and holds each of the 64 choices of buttons for 8, 4, 2 and 1 frames. It saves the result only if some address shows a value that was never seen there before. Branches are tried in order of the frame at which they end, so each value is credited to the quickest branch that shows it. A save is dropped once all of its branches have been tried, or when it's the oldest in a full archive. The search ends when no branch is left that could win sooner. Its route needn't be the fastest possible.
+The robot (src/search.stet) restores each save, and holds each of the 64 choices of buttons for 8, 4, 2 and 1 frames. It saves the result only if some address shows a value that was never seen there before. Branches are tried in order of the frame at which they end, so each value is credited to the quickest branch that shows it. A save is dropped once all of its branches have been tried, or when it's the oldest in a full archive. The search ends when no branch is left that could win sooner. Its route needn't be the fastest possible. The count of frames played has each branch in full, though a longer hold really goes on from a shorter one.
 
 A small archive can give a much slower route, or none, and a slightly larger one isn't always better. In the built-in maze, any size from 71 up finds the 116 frames. In other mazes the search may be far from the fastest route, or find none. If it finds none, it suggests a larger archive if its own reached the limit, and otherwise `solve`.
 
@@ -91,20 +119,13 @@ Give `solve` holds, written as for `replay`, and it plays them from power-on and
 
 Only the state at the opening's end counts against the limit. Playing the opening takes about a second for every 3 million frames.
 
-## How it's made fast
-src/model/plain_search.stet is the search written plainly. The command runs src/search.stet, which finds the same route with the same counts.
+## What's proved and what's tested
+You can trust a route that this program prints. It's proved that the route wins on this console, in exactly the number of frames that's claimed. It's also proved that nothing beats a route from `solve` (with the same opening, if you gave one), and that `solve` only says that no route wins when that's true. A route from `search` has no such promise, and there may be a faster one.
 
-- As the program is built, each edition's cartridge is translated into a circuit with no jumps (src/circuit.stet), which is compiled into straight code. The search itself still knows nothing about the game, and runs afresh each time.
-- Any other maze is translated as the program runs, and its gates are then interpreted, which is slower. `solve` always works that way.
-- A save's 64 choices of buttons are played at once, in the lanes of a vector (src/lanes.stet). Each hold goes on from where the shorter one stopped, and the frames that are reported count each branch in full.
-- A save holds only the bytes that a later frame can depend on, which are four in the maze (src/fans.stet). Only what a branch wrote is looked up for new values, for all lanes together (src/sieve.stet).
+The proofs take it for granted that your command line and maze file were read correctly, and they don't promise that the program will reach an answer. Those things are only tested, and so are the drawing and the counts of frames and branches. The rest of this section gives the details.
 
-A cartridge has a circuit only if its code has no loops, its indexed stores stay clear of the addresses that it names, and it's within the sizes in src/circuit.stet. If an edit to the maze's code breaks that, the build fails.
-
-A whole run of the default search takes about 2 ms with AVX-512, of which starting the process is about half. The search is about three times as slow with only AVX2, and the plain search is hundreds of times as slow. The compiler decides whether to make the AVX-512 version, so after changing the search, see that `stet build -v` still lists it.
-
-## What's proved
-These are proved of the code that the command runs, for any maze, both editions and any archive size. "The console" is the plain one in src/machine.stet, and the game is the cartridge that src/maze.stet builds. The proofs take those two as the definition. The main claims are in src/engine.stet and src/main.stet, and src/rules.stet has the terms that they use.
+### What's proved
+These are proved of the code that the command runs, for any maze, both editions and any archive size. "The console" is the plain one in src/machine.stet, and the game is the cartridge that src/maze.stet builds. The proofs take those two as the definition. The main claims are in src/engine.stet, src/commands.stet and src/main.stet. The terms that they use are defined in src/playback.stet and src/rules.stet.
 
 Of both `search` and `solve`:
 - **Every reported route wins from power-on, in its last frame and not before.** The heading gives that many frames, and the words under it read back as just that route.
@@ -130,7 +151,7 @@ Of `search`:
 
 Those last two leave out a hold if a full archive dropped its state by the frame at which the hold would end. In your own maze, even the default archive can fill up.
 
-Also:
+Of the rest of the program:
 - A replay stops at the first frame that wins on the console, or else at the route's end. Its verdict says whether it won, and after how many frames.
 - Each command exits with 0 if the game was won, and with 1 if it wasn't.
 - Once more than 1,000,000 bytes have been taken from a file or pipe, no more are asked for.
@@ -144,13 +165,43 @@ The plain search, which only tests run, has less proved: a route that it reports
 - That a maze has a circuit isn't proved, but checked as the program is built, or for your own maze, as it runs. Only the start and the edition change the cartridge's code, and a test tries them all.
 - They're about the source. The vector instructions that the compiler makes from it are only tested, on the processor that runs the scripts.
 
-## What's only tested
-- That the fast search ends with the plain one's very route and counts, which is the `tested` claim in src/engine.stet. So the counts of frames and branches, and which of two equally fast routes is reported, are only tested. The two are compared on generated games and small mazes, and test/plain.stet compares the built program with the plain search at a spread of archive sizes. `slow/every_size.sh` does that at every size that makes a difference, and the gate doesn't run it. The plain search is itself compared with a version that has no save states.
+### What's only tested
+- That the command's search ends with the plain one's very route and counts, which is the `tested` claim in src/engine.stet. So the counts of frames and branches, and which of two equally fast routes is reported, are only tested. The two are compared on generated games and small mazes, and test/plain.stet compares the built program with the plain search at a spread of archive sizes. `slow/every_size.sh` does that at every size that makes a difference, but is only run by hand. The plain search is itself compared with a version that has no save states.
 - That no larger archive would change a route that has no warning, or anything printed with it. That's tried on drawn mazes.
-- That `solve` gives an answer whenever its archive is large enough, however long the opening is. With and without an opening, it's compared with a slow solver on generated games, and with a model of the game's rules on drawn mazes. `slow/open_room.sh` solves the largest room at the default limit, and the gate doesn't run it.
+- That `solve` gives an answer whenever its archive is large enough, however long the opening is. With and without an opening, it's compared with a slow solver on generated games, and with a model of the game's rules on drawn mazes. `slow/open_room.sh` solves the largest room at the default limit, but is only run by hand.
 - Reading a maze file: which files are refused and why, and that the cartridge has the file's tiles and start.
 - That the robot finishes the built-in maze and finds the slip. The built program's printed routes are replayed.
 - That each instruction does what src/machine.stet's comments say, and that the cartridge follows the rules above.
 - Reading the command line: which command, maze, edition, archive size and holds it gives, and which words are refused.
 - That neighboring frames with the same buttons are written as one hold, of up to 999 frames.
 - The drawing, the number of walls slipped through, the lines of counts, the warning's words, and the advice after a search that fails. test/sweep.sh checks all that's printed at 23 archive sizes against checksums.
+
+## How it's made fast
+The command runs src/search.stet. It finds the same route, with the same counts, as the plain search in src/model, which is far simpler and slower.
+
+- As the program is built, each edition's cartridge is translated into a circuit with no jumps (src/circuit.stet), which is compiled into straight code. The search itself still knows nothing about the game, and runs afresh each time.
+- Any other maze is translated as the program runs, and its gates are then interpreted, which is slower. `solve` always works that way.
+- A save's 64 choices of buttons are played at once, in the lanes of a vector (src/lanes.stet). Each hold goes on from where the shorter one stopped.
+- A save holds only the bytes that a later frame can depend on, which are four in the maze (src/fans.stet). Only what a branch wrote is looked up for new values, for all lanes together (src/sieve.stet).
+
+A cartridge has a circuit only if its code has no loops, its indexed stores stay clear of the addresses that it names, and it's within the sizes in src/circuit.stet. If an edit to the maze's code breaks that, the build fails.
+
+With AVX-512, a whole run of the default search takes 1 to 2 ms, from the start of the process to its exit. Starting the process is about half of that. The search is about three times as slow with only AVX2, and the plain search is hundreds of times as slow. The compiler decides whether to make the AVX-512 version, so after changing the search, see that `stet build -v` still lists it.
+
+## Finding your way in the code
+| Where | What's there |
+|-|-|
+| src/main.stet, command_line.stet, commands.stet, report.stet | These read the command line, run each command and word its answer. |
+| src/engine.stet | This is the way in to searching, solving and replaying, on any maze. |
+| src/search.stet, fans.stet, sieve.stet | These are the search, its archive and its record of values. |
+| src/solver.stet, steps.stet, visits.stet | These are the solver, its saves and its record of states. |
+| src/machine.stet, assembler.stet, maze.stet, layout.stet | These are the console, the game and the maze's file format. |
+| src/circuit.stet, lanes.stet | These translate a cartridge, and play it on 64 consoles at once. |
+| src/route.stet, drawing.stet | These write a route as holds, and draw its path. |
+| src/terms.stet | The search, the solver and the plain search share these types and lists. |
+| src/playback.stet, rules.stet, wiring.stet, src/proofs/ | These define what the claims say, and prove them. |
+| src/model/ | These are slow, plain models for the tests and claims to compare with. The command never runs them. |
+| src/end_to_end/ | These test the whole command, by subject. A module's own tests are beside it. |
+| test/, slow/ | These scripts try the built program. |
+
+A change has to pass `stet prove --thorough` and `stet test --thorough --scripts`. The scripts in slow/ are run by hand. NOTES.md has the rules that must always hold.
