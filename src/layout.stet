@@ -73,12 +73,10 @@ BadMaze is Shown {
 pub fn read(path: Path) -> Layout {
   var reader = io.reader(path), file = List<u8>()
   while reader.next() is some(chunk) {
+    within_limit = chunk.first_items(max_file_size - file.size)
     file.extend(chunk)
-    if file.size > max_file_size or not chunk.all(byte => file_bytes.has(byte)) { break }
-  }
-
-  if file.size > max_file_size and file[..max_file_size].all(byte => file_bytes.has(byte)) {
-    fail BadMaze.too_large
+    if not within_limit.all(byte => file_bytes.has(byte)) { break }
+    if file.size > max_file_size { fail BadMaze.too_large }
   }
 
   parse(file)
